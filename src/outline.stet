@@ -1,0 +1,109 @@
+// The shape of a cap's rim, which is given by its radii at equal angles, clockwise from the top.
+import math { tau }
+import random
+import ./plane { Bounds, Point, bearing, floor, heading, point }
+
+// Only the proportions matter, so the radii can be in any unit.
+pub type Radius = F64 where 0.1 <= it <= 1000.0
+pub type Radii = List<Radius> where it.size >= 3
+
+pub type Outline = named(Shape) | custom(Radii)
+
+// `stem_drop` is how far below the middle the stem usually is, as a share of the cap's width.
+pub table Shape | stem_drop: F64 | radii: [F64] {
+  round         | 0.0            | [1, 1, 1]
+  oval          | 0.0            | [70, 80, 100, 80, 70, 80, 100, 80]
+  wavy          | 0.0            | [100, 86, 98, 83, 96, 100, 85, 97, 84, 101, 88, 95, 99, 84]
+  kidney        | 0.14           | [76, 78, 86, 96, 100, 94, 76, 52, 36, 52, 76, 94, 100, 96, 86, 78]
+  fan           | 0.36           | [80, 84, 94, 100, 86, 64, 58, 68, 84, 68, 58, 64, 86, 100, 94, 84]
+}
+
+pub Outline is Shown {
+  fn text(self) -> Text {
+    match self {
+      :named(shape) => shape.name
+      :custom(radii) => radii.map(radius => "{radius}").join(",")
+    }
+  }
+}
+
+pub Outline is FromText {
+  misfit = "must be round, oval, wavy, kidney, fan, or three or more radii from 0.1 to 1000, as in 40,35,42"
+
+  fn read(text: Str) -> Outline? {
+    if Shape.from_name(text) is some(shape) { return :named(shape) }
+
+    var radii = List<Radius>()
+    for word in text.split(',') { radii.push(try Radius.of(try word.trim().to_float())) }
+    :custom(try Radii.of(radii))
+  }
+}
+
+fn Outline.radii(self) -> List<F64> {
+  match self {
+    :named(shape) => copy shape.radii
+    :custom(radii) => radii.map(radius => radius)
+  }
+}
+
+const least_corners = 720  // This many makes a polygon look like a curve.
+
+// A polygon whose corners are at equal angles around `hub`, clockwise from the top.
+pub type Rim { hub: Point, pub readonly corners: List<Point> }
+
+// Traces an outline around (0, 0), so that the longer of its width and its height is `size`.
+// `roughness`, from 0 to 1, makes it uneven in a way that depends on the seed.
+pub fn Rim.new(outline: Outline, size: F64, roughness: F64, seed: Int) -> Rim {
+  // A curve through the logarithms can't dip to a radius of zero.
+  knots = outline.radii().map(radius => radius.ln())
+  count = least_corners.round_up(knots.size)
+  ripples = random_ripples(seed)
+  corners = List.filled_by(count, index => {
+    turns = F64(index) / F64(count)
+    unevenness = ripples.sum(ripple => ripple.height_at(turns))
+    heading(turns) * (closed_spline(knots, turns) + roughness * unevenness).exp()
+  })
+
+  bounds = Bounds.around(corners)
+  scale = size / bounds.longer_side()
+  Rim { hub: -bounds.middle() * scale, corners: corners.map(at => (at - bounds.middle()) * scale) }
+}
+
+pub fn Rim.moved(self, by: Point) -> Rim {
+  Rim { hub: @hub + by, corners: @corners.map(corner => corner + by) }
+}
+
+pub fn Rim.contains(self, place: Point) -> Bool { @inset(place) > 0.0 }
+
+// Returns how far a place is from the edge that's straight out from the hub. It's negative outside.
+pub fn Rim.inset(self, place: Point) -> F64 {
+  count = @corners.size
+  sector = floor(bearing(place - @hub) * F64(count)).floor_mod(count)
+  start = @corners[sector]
+  edge = @corners[(sector + 1) % count] - start
+  edge.cross(place - start) / edge.length()
+}
+
+// A Catmull-Rom curve through values that are spread evenly around one turn.
+fn closed_spline(knots: [F64], turns: F64) -> F64 {
+  position = turns * F64(knots.size)
+  index = floor(position)
+  t = position - F64(index)
+  a = knots[(index - 1).floor_mod(knots.size)]
+  b = knots[index % knots.size]
+  c = knots[(index + 1) % knots.size]
+  d = knots[(index + 2) % knots.size]
+  b + 0.5 * t * (c - a + t * (2.0 * a - 5.0 * b + 4.0 * c - d + t * (3.0 * (b - c) + d - a)))
+}
+
+type Ripple { waves: F64, height: F64, phase: F64 }
+
+fn Ripple.height_at(self, turns: F64) -> F64 { @height * ((@waves * turns + @phase) * tau).sin() }
+
+fn random_ripples(seed: Int) -> List<Ripple> {
+  var rng = random.new(seed)
+  List.filled_by(30, index => {
+    waves = F64(index + 2)
+    Ripple { waves, height: 0.2 * rng.float() / waves.pow(1.2), phase: rng.float() }
+  })
+}

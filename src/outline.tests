@@ -1,0 +1,49 @@
+test "an outline is a name or a list of radii" {
+  expect Outline.read("fan") == :named(:fan)
+  expect Outline.read("40, 35.5,42") == :custom([40, 35.5, 42])
+  expect Outline.read(each("", "square", "1,2", "1,2,0", "1,2,-3", "1,2,nan", "1,2,3,")) is none
+}
+
+test "a smooth round rim is a circle" {
+  rim = Rim.new(:named(:round), 80, 0, 1)
+  expect rim.corners.all(corner => corner.length().is_near(40, 1e-6))
+  toward = heading(F64(each(0..16)) / 16.0)
+  expect rim.contains(toward * 39.9) and not rim.contains(toward * 40.1)
+}
+
+test "radii go clockwise from the top" {
+  rim = Rim.new(:custom([10, 30, 20, 15]), 45, 0, 1)
+  reaches = [0, 180, 360, 540].map(index => rim.corners[index] - rim.hub)
+  scale = -reaches[0].y / 10.0
+  for index, expected in [point(0, -10), point(30, 0), point(0, 20), point(-15, 0)] {
+    expect (reaches[index] - expected * scale).length() < 1e-6
+  }
+}
+
+test "any rim has the chosen size, and is centered" (outline: Outline, seed: Int) {
+  bounds = Bounds.around(Rim.new(outline, 60, 1, seed).corners)
+  expect bounds.longer_side().is_near(60, 1e-6) and bounds.middle().length() < 1e-6
+}
+
+// The textbook test: a place is inside if a ray from it crosses the polygon an odd number of times.
+fn is_inside_polygon(corners: [Point], place: Point) -> Bool {
+  var is_inside = false
+  for index, a in corners {
+    b = corners[(index + 1) % corners.size]
+    if (a.y > place.y) != (b.y > place.y)
+        and place.x < a.x + (b.x - a.x) * (place.y - a.y) / (b.y - a.y) {
+      is_inside = not is_inside
+    }
+  }
+
+  is_inside
+}
+
+test "a rim contains just what its polygon does" (outline: Outline, seed: Int) {
+  rim = Rim.new(outline, 60, 1, seed).moved(point(3, -7))
+  var rng = random.new(seed)
+  for _ in 0..50 {
+    place = point(rng.float() - 0.5, rng.float() - 0.5) * 80
+    expect rim.contains(place) == is_inside_polygon(rim.corners, place)
+  }
+}
