@@ -9,12 +9,12 @@ pub type Radii = List<Radius> where it.size >= 3
 
 pub type Outline = named(Shape) | custom(Radii)
 
-// `stem_drop` is how far below the middle the stem usually is, as a share of the cap's width.
+// `stem_drop` is how far below the hub the stem usually is, as a share of the cap's size.
 pub table Shape | stem_drop: F64 | radii: [F64] {
   round         | 0.0            | [1, 1, 1]
   oval          | 0.0            | [70, 80, 100, 80, 70, 80, 100, 80]
   wavy          | 0.0            | [100, 86, 98, 83, 96, 100, 85, 97, 84, 101, 88, 95, 99, 84]
-  kidney        | 0.14           | [76, 78, 86, 96, 100, 94, 76, 52, 36, 52, 76, 94, 100, 96, 86, 78]
+  kidney        | 0.09           | [76, 78, 86, 96, 100, 94, 76, 52, 36, 52, 76, 94, 100, 96, 86, 78]
   fan           | 0.36           | [80, 84, 94, 100, 86, 64, 58, 68, 84, 68, 58, 64, 86, 100, 94, 84]
 }
 
@@ -43,6 +43,14 @@ fn Outline.radii(self) -> List<F64> {
   match self {
     :named(shape) => copy shape.radii
     :custom(radii) => radii.map(radius => radius)
+  }
+}
+
+// Where the stem goes if the user doesn't say. `rim` is this outline, traced at `size`.
+pub fn Outline.usual_stem(self, rim: Rim, size: F64) -> Point {
+  match self {
+    :named(shape) => rim.hub + point(0, shape.stem_drop * size)
+    :custom(_) => rim.hub
   }
 }
 

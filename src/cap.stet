@@ -1,0 +1,64 @@
+// A cap, as its rim and its stem. From here on, (0, 0) is the center of the stem.
+import ./outline { Outline, Rim }
+import ./plane { Bounds, point }
+
+// These are in millimeters, and take in the smallest and largest caps that are usually printed.
+pub type CapSize = F64 where 5.0 <= it <= 400.0, "must be from 5 to 400"
+pub type StemWidth = F64 where 0.5 <= it <= 400.0, "must be from 0.5 to 400"
+
+pub type Percent = Int where 0 <= it <= 100, "must be from 0 to 100"
+
+// The stem's distance from the middle of the cap, in millimeters.
+pub data StemPosition { right: F64, up: F64 }
+
+pub StemPosition is Shown {
+  fn text(self) -> Text { "{@right},{@up}" }
+}
+
+pub StemPosition is FromText {
+  misfit = "must be two numbers, as in 10,-5"
+
+  fn read(text: Str) -> StemPosition? {
+    (first, second) = text.cut(',')
+    right = try first.trim().to_float()
+    up = try (try second).trim().to_float()
+    if right.is_finite() and up.is_finite() { StemPosition { right, up } } else { none }
+  }
+}
+
+pub data Description {
+  outline: Outline = :named(:round),
+  size: CapSize = 80,
+  roughness: Percent = 30,
+  stem: StemPosition? = none,
+  stem_width: StemWidth? = none,
+  seed: Int = 1,
+}
+
+pub type StemOutsideCap {}
+
+pub type Cap { pub readonly rim: Rim, pub readonly stem_radius: F64 }
+
+pub fn Cap.new(description: Description) -> Cap {
+  Description { outline, size, roughness, seed, .. } = description
+  rim = Rim.new(outline, size, F64(roughness) / 100.0, seed)
+  stem = if description.stem is some(given) {
+    point(given.right, -given.up)
+  } else {
+    outline.usual_stem(rim, size)
+  }
+
+  if not rim.contains(stem) { fail StemOutsideCap {} }
+  stem_width: F64 = description.stem_width else size * 0.15
+  Cap { rim: rim.moved(-stem), stem_radius: stem_width / 2.0 }
+}
+
+// The distance from the center of the stem to the farthest part of the rim.
+pub fn Cap.reach(self) -> F64 {
+  @rim.corners.map(corner => corner.length()).max() else panic("a rim has corners")
+}
+
+pub fn Cap.bounds(self) -> Bounds {
+  stem = point(@stem_radius, @stem_radius)
+  Bounds.around(@rim.corners + [stem, -stem])
+}

@@ -1,0 +1,45 @@
+// Draws the underside as an SVG picture, whose units are millimeters.
+import markup
+import ./cap { Cap }
+import ./plane { Point, point }
+import ./sheet { Sheet }
+
+pub fn draw(cap: Cap, sheet: Sheet) -> Text {
+  size = sheet.size()
+  left = number(sheet.corner.x)
+  top = number(sheet.corner.y)
+  width = number(size.x)
+  height = number(size.y)
+  pen = size.max_abs_component() / 500.0
+  picture: Html = """
+    <svg xmlns="http://www.w3.org/2000/svg" width="{sheet.columns}" height="{sheet.rows}" viewBox="{left} {top} {width} {height}" stroke-linecap="round" stroke-linejoin="round">
+    <title>The underside of a mushroom cap</title>
+    <rect id="paper" x="{left}" y="{top}" width="{width}" height="{height}" fill="#fdfbf6"/>
+    <path id="cap" d="{path(cap.rim.corners)}Z" fill="#f4ead7" stroke="#3a2a20" stroke-width="{number(pen)}"/>
+    <circle id="stem" r="{number(cap.stem_radius)}" fill="#dfcfb2" stroke="#3a2a20" stroke-width="{number(pen)}"/>
+    {scale_bar(sheet, pen)}
+    </svg>
+
+    """
+  picture.xml()
+}
+
+// A bar of a round length, in the bottom left corner.
+fn scale_bar(sheet: Sheet, pen: F64) -> Html {
+  length = [50.0, 20.0, 10.0, 5.0, 2.0].first_where(length => length <= pen * 80.0) else 1.0
+  start = sheet.corner + point(pen * 16.0, sheet.size().y - pen * 14.0)
+  """
+    <g id="scale" fill="#3a2a20" font-family="Georgia, serif" font-size="{number(pen * 9.0)}">
+    <path d="{path([start, start + point(length, 0)])}" stroke="#3a2a20" stroke-width="{number(pen * 1.5)}" stroke-linecap="butt"/>
+    <text x="{number(start.x)}" y="{number(start.y - pen * 5.0)}">{length} mm</text>
+    </g>
+    """
+}
+
+fn path(points: [Point]) -> Text {
+  "M" + points.map(at => "{number(at.x)},{number(at.y)}").join(" ")
+}
+
+fn number(millimeters: F64) -> Text { millimeters.to_fixed(3) }
+
+expect path([point(1, -2), point(0.12345, 30)]) == "M1.000,-2.000 0.123,30.000"
