@@ -5,6 +5,7 @@ import ./plane { Bounds, point }
 // These are in millimeters, and take in the smallest and largest caps that are usually printed.
 pub type CapSize = F64 where 5.0 <= it <= 400.0, "must be from 5 to 400"
 pub type StemWidth = F64 where 0.5 <= it <= 400.0, "must be from 0.5 to 400"
+pub type Spacing = F64 where 0.3 <= it <= 50.0, "must be from 0.3 to 50"
 
 pub type Percent = Int where 0 <= it <= 100, "must be from 0 to 100"
 

@@ -1,10 +1,11 @@
 // Draws the underside as an SVG picture, whose units are millimeters.
 import markup
 import ./cap { Cap }
+import ./gills { Gill, Kind }
 import ./plane { Point, point }
 import ./sheet { Sheet }
 
-pub fn draw(cap: Cap, sheet: Sheet) -> Text {
+pub fn draw(cap: Cap, gills: [Gill], spacing: F64, sheet: Sheet) -> Text {
   size = sheet.size()
   left = number(sheet.corner.x)
   top = number(sheet.corner.y)
@@ -16,12 +17,34 @@ pub fn draw(cap: Cap, sheet: Sheet) -> Text {
     <title>The underside of a mushroom cap</title>
     <rect id="paper" x="{left}" y="{top}" width="{width}" height="{height}" fill="#fdfbf6"/>
     <path id="cap" d="{path(cap.rim.corners)}Z" fill="#f4ead7" stroke="#3a2a20" stroke-width="{number(pen)}"/>
+    {draw_gills(gills, min(spacing * 0.2, pen * 1.5))}
     <circle id="stem" r="{number(cap.stem_radius)}" fill="#dfcfb2" stroke="#3a2a20" stroke-width="{number(pen)}"/>
     {scale_bar(sheet, pen)}
     </svg>
 
     """
   picture.xml()
+}
+
+table ink(kind: Kind) -> Str {
+  :full  => "#3a2a20"
+  :short => "#a9763f"
+}
+
+// Each kind of gill has its own group, so that it's easy to restyle.
+fn draw_gills(gills: [Gill], pen: F64) -> List<Html> {
+  Kind.all.map(kind => {
+    var lines = List<Html>()
+    for gill in gills {
+      if gill.kind == kind { lines.push("<path d=\"{path(gill.path)}\"/>\n") }
+    }
+
+    """
+      <g id="{kind.name}-gills" fill="none" stroke="{ink(kind)}" stroke-width="{number(pen)}">
+      {lines}</g>
+
+      """
+  })
 }
 
 // A bar of a round length, in the bottom left corner.

@@ -1,8 +1,9 @@
 // The command line: reads the description of a cap, and saves its pictures.
 import cli
 import io
-import ./cap { Cap, CapSize, Description, Percent, StemPosition, StemWidth }
+import ./cap { Cap, CapSize, Description, Percent, Spacing, StemPosition, StemWidth }
 import ./diagram
+import ./gills
 import ./outline { Outline }
 import ./sheet { Pixels, Sheet }
 
@@ -14,6 +15,7 @@ data Options {
   roughness: Percent = 30,  // how uneven the rim is
   stem: StemPosition?,      // how far the stem is from the middle (default: to suit the outline)
   stem_width: StemWidth?,   // the stem's diameter (default: 15% of the size)
+  spacing: Spacing = 1.2,   // a new gill starts only in a gap that is wider than this
   seed: Int = 1,            // another number grows another specimen
   pixels: Pixels = 1600,    // the longer side of the pictures
   diagram: cli.File?,       // where to save the diagram (default: underside.svg)
@@ -25,6 +27,7 @@ Options is cli.Cli {
   roughness as "--roughness PERCENT"
   stem as "--stem RIGHT,UP"
   stem_width as "--stem-width MM"
+  spacing as "--spacing MM"
 }
 
 fn Options.description(self) -> Description {
@@ -40,9 +43,10 @@ fn Options.description(self) -> Description {
 
 fn run(options: Options) {
   specimen = Cap.new(options.description())
+  grown = gills.grow(specimen, options.spacing, options.seed)
   paper = Sheet.under(specimen, options.pixels)
   diagram_path: Path = if options.diagram is some(file) { file.path() } else { "underside.svg" }
-  io.save_or_print(diagram_path, add => add(diagram.draw(specimen, paper)))
+  io.save_or_print(diagram_path, add => add(diagram.draw(specimen, grown, options.spacing, paper)))
 }
 
 fn main() -> u8 {

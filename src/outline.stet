@@ -57,7 +57,7 @@ pub fn Outline.usual_stem(self, rim: Rim, size: F64) -> Point {
 const least_corners = 720  // This many makes a polygon look like a curve.
 
 // A polygon whose corners are at equal angles around `hub`, clockwise from the top.
-pub type Rim { hub: Point, pub readonly corners: List<Point> }
+pub type Rim { pub readonly hub: Point, pub readonly corners: List<Point> }
 
 // Traces an outline around (0, 0), so that the longer of its width and its height is `size`.
 // `roughness`, from 0 to 1, makes it uneven in a way that depends on the seed.

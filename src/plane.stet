@@ -15,6 +15,8 @@ pub fn bearing(toward: Point) -> F64 { toward.x.atan2(-toward.y) / tau }
 // Rounds down a number that's known to be finite.
 pub fn floor(x: F64) -> Int { x.floor().to_int() else panic("a measurement isn't finite") }
 
+pub fn micrometers(millimeters: F64) -> Int { floor(millimeters * 1000.0 + 0.5) }
+
 pub data Bounds { low: Point, high: Point }
 
 pub fn Bounds.around(points: [Point]) -> Bounds {

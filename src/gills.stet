@@ -1,0 +1,127 @@
+// Grows gills outward from the stem, one ring at a time.
+import math { tau }
+import random
+import ./cap { Cap, Spacing }
+import ./front { Front, Gap, Tip, turn }
+import ./noise { Noise }
+import ./plane { Point, floor, heading, micrometers }
+
+// A full gill starts at the stem, and a short one in the open between two others.
+pub type Kind = full | short
+
+// The path has a point on each ring that the gill reached.
+pub data Gill { kind: Kind, path: List<Point> }
+
+const stem_clearance = 0.05  // The first ring is this many millimeters from the stem.
+
+pub fn grow(cap: Cap, spacing: Spacing, seed: Int) -> List<Gill> {
+  reach = cap.reach()
+  step = micrometers((reach / 200.0).clamp(0.05, spacing))
+  var rng = random.stream(seed, 1)
+  var grower = Grower {
+    cap,
+    spacing,
+    step: F64(step) / 1000.0,
+    sway: Noise.new(edit rng, reach * 0.3),
+    wobble: Noise.new(edit rng, spacing * 3.0),
+    rng,
+    front: Front.new(micrometers(spacing), micrometers(cap.stem_radius + stem_clearance)),
+  }
+
+  grower.fill_gaps(:full)
+  while grower.radius() < reach {
+    grower.advance(grower.front.radius + step)
+    grower.fill_gaps(:short)
+  }
+
+  grower.shoots.map(shoot => shoot.gill).filter(gill => gill.path.size >= 2)
+}
+
+// A gill as it grows. It puts up with a clockwise gap as wide as `tolerance`, which is a little
+// over the spacing and differs from gill to gill, so that new gills don't all start on one ring.
+type Shoot { gill: Gill, tolerance: F64 }
+
+type Grower {
+  cap: Cap,
+  spacing: F64,
+  step: F64,      // between rings
+  sway: Noise,    // bends whole groups of gills
+  wobble: Noise,  // bends a few at a time
+  rng: random.Rng,
+  front: Front,
+  shoots: List<Shoot> = [],  // A tip's `gill` is an index into these.
+}
+
+fn Grower.radius(self) -> F64 { F64(@front.radius) / 1000.0 }
+
+fn Grower.width(self, gap: Gap) -> F64 { F64(gap.end - gap.start) / F64(turn) * tau * @radius() }
+
+// The angle of an arc of the ring that has this length.
+fn Grower.angle_of(self, length: F64) -> Int { floor(length / (tau * @radius()) * F64(turn)) }
+
+fn place_at(radius: F64, angle: Int) -> Point { heading(F64(angle) / F64(turn)) * radius }
+
+// Extends each gill to the next ring, or ends it if that's past the rim.
+fn Grower.advance(edit self, next_radius: Int) {
+  swerves = List.filled_by(@front.tips.size, index => @swerve(index))
+  @front.advance(next_radius, swerves)
+
+  radius = @radius()
+  @front.retain(tip => @cap.rim.contains(place_at(radius, tip.angle)))
+  for tip in @front.tips {
+    @shoots[tip.gill].gill.path.push(place_at(radius, tip.angle))
+  }
+}
+
+// A tip leans away from its nearer neighbor, which evens out the gaps, and wanders a little.
+fn Grower.swerve(self, index: Size) -> Int {
+  before = min(@width(@front.gap_before(index)) / @spacing, 1.2)
+  after = min(@width(@front.gap(index)) / @spacing, 1.2)
+  place = place_at(@radius(), @front.tips[index].angle)
+  slope = 0.2 * (after - before) + 0.12 * @sway.at(place) + 0.05 * @wobble.at(place)
+  @angle_of(slope * @step)
+}
+
+fn Grower.fill_gaps(edit self, kind: Kind) {
+  if @front.tips.is_empty() { @fill_gap(0, kind) }
+
+  // A new gill adds a gap right after this one, so a very wide gap is split again and again.
+  var index = 0
+  while index < @front.tips.size {
+    @fill_gap(index, kind)
+    index += 1
+  }
+}
+
+// Divides a gap into equal parts that are narrow enough, and starts a gill at the first division
+// that's on the cap. Some aren't, since the ring may run outside the rim.
+fn Grower.fill_gap(edit self, index: Size, kind: Kind) {
+  gap = @front.gap(index)
+  tolerance = if @front.tips.get(index) is some(tip) {
+    @shoots[tip.gill].tolerance
+  } else {
+    @spacing
+  }
+
+  parts = floor(@width(gap) / tolerance) + 1
+  for part in 1..parts {
+    angle = gap.start + (gap.end - gap.start) * part / parts
+    if @has_room(angle) {
+      @start_gill(index, angle, Gill { kind, path: [place_at(@radius(), angle)] })
+      return
+    }
+  }
+}
+
+// Whether there's cap on both sides of a place on the ring, and some ahead of it to grow into.
+fn Grower.has_room(self, angle: Int) -> Bool {
+  aside = @angle_of(@spacing / 2.0)
+  [angle, angle - aside, angle + aside].all(near => @cap.rim.contains(place_at(@radius(), near)))
+    and @cap.rim.contains(place_at(@radius() + @spacing, angle))
+}
+
+fn Grower.start_gill(edit self, index: Size, angle: Int, take gill: Gill) {
+  if @front.admit(index, Tip { gill: @shoots.size, angle }) {
+    @shoots.push(Shoot { gill, tolerance: @spacing * (1.05 + 0.4 * @rng.float()) })
+  }
+}

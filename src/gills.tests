@@ -1,0 +1,98 @@
+// These tests measure the finished gills as lines on the paper, and know nothing of their angles.
+import ./cap { Description, StemPosition }
+import ./outline { Shape }
+import ./plane { bearing, point }
+import ./specimens { Specimen }
+
+fn side(start: Point, end: Point, place: Point) -> F64 { (end - start).cross(place - start) }
+
+fn segments_cross(a: Point, b: Point, c: Point, d: Point) -> Bool {
+  side(a, b, c) * side(a, b, d) < 0.0 and side(c, d, a) * side(c, d, b) < 0.0
+}
+
+expect segments_cross(point(0, 0), point(2, 2), point(0, 2), point(2, 0))
+expect not segments_cross(point(0, 0), point(2, 2), point(0, 0), point(2, 0))
+
+// Groups the gills' segments by the distance from the stem at which they start, in micrometers.
+fn segments_by_ring(gills: [Gill]) -> Map<Int, List<(Point, Point)>> {
+  var rings = Map<Int, List<(Point, Point)>>()
+  for gill in gills {
+    for index in 1..gill.path.size {
+      start = gill.path[index - 1]
+      rings.get_or_insert(micrometers(start.length()), []).push((start, gill.path[index]))
+    }
+  }
+
+  rings
+}
+
+fn grown(specimen: Specimen) -> List<Gill> {
+  grow(specimen.cap(), specimen.spacing(), specimen.seed)
+}
+
+test "gills never cross" (specimen: Specimen) {
+  for _, segments in segments_by_ring(grown(specimen)) {
+    for index, (a, b) in segments {
+      // A segment only moves outward, so it can only meet those that start on its own ring.
+      expect (b - a).dot(a) > 0.0
+      expect not segments[..index].any(((c, d)) => segments_cross(a, b, c, d))
+    }
+  }
+}
+
+test "gills stay between the stem and the rim" (specimen: Specimen) {
+  cap = specimen.cap()
+  for gill in grown(specimen) {
+    expect gill.path.all(place => place.length() > cap.stem_radius and cap.rim.contains(place))
+  }
+}
+
+// The length of the arc through `place` between the nearest of `others` on each side of it.
+fn gap_around(place: Point, others: [Point]) -> F64 {
+  clockwise = others.map(other => (bearing(other) - bearing(place)).floor_mod(1.0))
+  turns = (clockwise.min() else 0.0) + 1.0 - (clockwise.max() else 0.0)
+  turns * tau * place.length()
+}
+
+test "a gill starts only where the gap between older ones exceeds the spacing" (
+  specimen: Specimen,
+) {
+  var older = Map<Int, List<Point>>()
+  for gill in grown(specimen) {
+    start = gill.path[0]
+    expect gap_around(start, older.get(micrometers(start.length())) else []) > specimen.spacing()
+    for place in gill.path {
+      older.get_or_insert(micrometers(place.length()), []).push(place)
+    }
+  }
+}
+
+test "gills fill the cap, even the lobes that the stem can't see" {
+  description = each(
+    Description { size: 40 },
+    Description { size: 40, outline: :named(each(Shape.all)), stem_width: 0.5 },
+    Description { size: 40, outline: :named(:kidney), stem: StemPosition { right: 11, up: -11 } },
+    Description {
+      size: 40,
+      outline: :custom([9, 3, 9, 3, 9, 3, 9, 3]),
+      stem: StemPosition { right: 0, up: 17 },
+    },
+  )
+  cap = Cap.new(description)
+  points = grow(cap, 1.0, 1).flat_map(gill => gill.path)
+  for x in -40..=40 {
+    for y in -40..=40 {
+      place = point(F64(x), F64(y))
+      if cap.rim.inset(place) > 1.0 and place.length() > cap.stem_radius {
+        expect points.any(near => (near - place).length() < 1.0)
+      }
+    }
+  }
+}
+
+test "a round cap has full gills from stem to rim, and shorter ones between" {
+  gills = grow(Cap.new(Description { roughness: 0 }), 1.0, 1)
+  expect 26 <= gills.count(gill => gill.kind == :full) <= 76
+  expect 174 <= gills.size <= 360
+  expect gills.all(gill => gill.path[gill.path.size - 1].length() > 39.7)
+}
