@@ -29,6 +29,7 @@ pub fn draw(cap: Cap, gills: [Gill], spacing: F64, sheet: Sheet) -> Text {
 table ink(kind: Kind) -> Str {
   :full  => "#3a2a20"
   :short => "#a9763f"
+  :fork  => "#b23a2b"
 }
 
 // Each kind of gill has its own group, so that it's easy to restyle.

@@ -1,26 +1,28 @@
 // Grows gills outward from the stem, one ring at a time.
 import math { tau }
 import random
-import ./cap { Cap, Spacing }
+import ./cap { Cap, Percent, Spacing }
 import ./front { Front, Gap, Tip, turn }
 import ./noise { Noise }
 import ./plane { Point, floor, heading, micrometers }
 
-// A full gill starts at the stem, and a short one in the open between two others.
-pub type Kind = full | short
+// A full gill starts at the stem, a short one in the open, and a fork on the side of another gill.
+pub type Kind = full | short | fork
 
 // The path has a point on each ring that the gill reached.
 pub data Gill { kind: Kind, path: List<Point> }
 
 const stem_clearance = 0.05  // The first ring is this many millimeters from the stem.
 
-pub fn grow(cap: Cap, spacing: Spacing, seed: Int) -> List<Gill> {
+// `forking` is the chance that a widening gap is filled by a fork and not by a short gill.
+pub fn grow(cap: Cap, spacing: Spacing, forking: Percent, seed: Int) -> List<Gill> {
   reach = cap.reach()
   step = micrometers((reach / 200.0).clamp(0.05, spacing))
   var rng = random.stream(seed, 1)
   var grower = Grower {
     cap,
     spacing,
+    fork_chance: F64(forking) / 100.0,
     step: F64(step) / 1000.0,
     sway: Noise.new(edit rng, reach * 0.3),
     wobble: Noise.new(edit rng, spacing * 3.0),
@@ -39,11 +41,13 @@ pub fn grow(cap: Cap, spacing: Spacing, seed: Int) -> List<Gill> {
 
 // A gill as it grows. It puts up with a clockwise gap as wide as `tolerance`, which is a little
 // over the spacing and differs from gill to gill, so that new gills don't all start on one ring.
-type Shoot { gill: Gill, tolerance: F64 }
+// A fork takes a while to spread into its gap, which is left to it until the radius `settled_at`.
+type Shoot { gill: Gill, tolerance: F64, settled_at: F64 }
 
 type Grower {
   cap: Cap,
   spacing: F64,
+  fork_chance: F64,
   step: F64,      // between rings
   sway: Noise,    // bends whole groups of gills
   wobble: Noise,  // bends a few at a time
@@ -104,13 +108,42 @@ fn Grower.fill_gap(edit self, index: Size, kind: Kind) {
   }
 
   parts = floor(@width(gap) / tolerance) + 1
+  if parts < 2 or @is_beside_new_fork(index) { return }
+  if parts == 2 and @rng.chance(@fork_chance) and @fork(index) { return }
+
   for part in 1..parts {
     angle = gap.start + (gap.end - gap.start) * part / parts
     if @has_room(angle) {
-      @start_gill(index, angle, Gill { kind, path: [place_at(@radius(), angle)] })
+      _ = @start_gill(index, angle, Gill { kind, path: [place_at(@radius(), angle)] })
       return
     }
   }
+}
+
+fn Grower.is_beside_new_fork(self, index: Size) -> Bool {
+  tips = @front.tips
+  not tips.is_empty()
+    and [index, (index + 1) % tips.size].any(
+      side => @shoots[tips[side].gill].settled_at > @radius()
+    )
+}
+
+// Forks the gill on one side of a gap. The new tip starts a hair from its parent's, and they then
+// lean apart. Returns false if there's no gill that's old enough, or no room.
+fn Grower.fork(edit self, index: Size) -> Bool {
+  // Close to a thin stem, a gap widens faster than a fork could spread into it.
+  if @front.tips.is_empty() or @radius() < @spacing * 3.0 { return false }
+
+  gap = @front.gap(index)
+  (side, angle) = if @rng.chance(0.5) {
+    (index, gap.start + 1)
+  } else {
+    ((index + 1) % @front.tips.size, gap.end - 1)
+  }
+
+  parent = @shoots[@front.tips[side].gill].gill.path
+  if parent.size < 2 or not @has_room((gap.start + gap.end) / 2) { return false }
+  @start_gill(index, angle, Gill { kind: :fork, path: [parent[parent.size - 1]] })
 }
 
 // Whether there's cap on both sides of a place on the ring, and some ahead of it to grow into.
@@ -120,8 +153,15 @@ fn Grower.has_room(self, angle: Int) -> Bool {
     and @cap.rim.contains(place_at(@radius() + @spacing, angle))
 }
 
-fn Grower.start_gill(edit self, index: Size, angle: Int, take gill: Gill) {
-  if @front.admit(index, Tip { gill: @shoots.size, angle }) {
-    @shoots.push(Shoot { gill, tolerance: @spacing * (1.05 + 0.4 * @rng.float()) })
+fn Grower.start_gill(edit self, index: Size, angle: Int, take gill: Gill) -> Bool {
+  if not @front.admit(index, Tip { gill: @shoots.size, angle }) { return false }
+
+  settled_at = if gill.kind == :fork {
+    @radius() + min(@spacing * 3.0, @radius() * 0.4)
+  } else {
+    0.0
   }
+
+  @shoots.push(Shoot { gill, tolerance: @spacing * (1.05 + 0.4 * @rng.float()), settled_at })
+  true
 }

@@ -27,7 +27,7 @@ fn segments_by_ring(gills: [Gill]) -> Map<Int, List<(Point, Point)>> {
 }
 
 fn grown(specimen: Specimen) -> List<Gill> {
-  grow(specimen.cap(), specimen.spacing(), specimen.seed)
+  grow(specimen.cap(), specimen.spacing(), specimen.forking, specimen.seed)
 }
 
 test "gills never cross" (specimen: Specimen) {
@@ -60,7 +60,12 @@ test "a gill starts only where the gap between older ones exceeds the spacing" (
   var older = Map<Int, List<Point>>()
   for gill in grown(specimen) {
     start = gill.path[0]
-    expect gap_around(start, older.get(micrometers(start.length())) else []) > specimen.spacing()
+    others = older.get(micrometers(start.length())) else []
+
+    // A fork starts on its parent, so look just to each side of that.
+    nudge = if gill.kind == :fork { 1e-7 } else { 0.0 }
+    places = [-nudge, nudge].map(turns => heading(bearing(start) + turns) * start.length())
+    expect places.any(place => gap_around(place, others) > specimen.spacing())
     for place in gill.path {
       older.get_or_insert(micrometers(place.length()), []).push(place)
     }
@@ -79,7 +84,7 @@ test "gills fill the cap, even the lobes that the stem can't see" {
     },
   )
   cap = Cap.new(description)
-  points = grow(cap, 1.0, 1).flat_map(gill => gill.path)
+  points = grow(cap, 1.0, each(0, 100), 1).flat_map(gill => gill.path)
   for x in -40..=40 {
     for y in -40..=40 {
       place = point(F64(x), F64(y))
@@ -91,8 +96,22 @@ test "gills fill the cap, even the lobes that the stem can't see" {
 }
 
 test "a round cap has full gills from stem to rim, and shorter ones between" {
-  gills = grow(Cap.new(Description { roughness: 0 }), 1.0, 1)
+  gills = grow(Cap.new(Description { roughness: 0 }), 1.0, 0, 1)
   expect 26 <= gills.count(gill => gill.kind == :full) <= 76
   expect 174 <= gills.size <= 360
   expect gills.all(gill => gill.path[gill.path.size - 1].length() > 39.7)
+}
+
+test "a fork starts on an older gill, and a short gill doesn't" {
+  gills = grow(Cap.new(Description { size: 30 }), 1.0, 50, 1)
+  for index, gill in gills {
+    expect gills[..index].any(older => older.path.has(gill.path[0])) == (gill.kind == :fork)
+  }
+}
+
+test "forking chooses between forks and short gills" {
+  cap = Cap.new(Description {})
+  expect grow(cap, 1.0, 0, 1).all(gill => gill.kind != :fork)
+  forked = grow(cap, 1.0, 100, 1)
+  expect forked.count(gill => gill.kind == :fork) > 10 * forked.count(gill => gill.kind == :short)
 }

@@ -16,6 +16,7 @@ data Options {
   stem: StemPosition?,      // how far the stem is from the middle (default: to suit the outline)
   stem_width: StemWidth?,   // the stem's diameter (default: 15% of the size)
   spacing: Spacing = 1.2,   // a new gill starts only in a gap that is wider than this
+  forking: Percent = 15,    // how many of the new gills are forks
   seed: Int = 1,            // another number grows another specimen
   pixels: Pixels = 1600,    // the longer side of the pictures
   diagram: cli.File?,       // where to save the diagram (default: underside.svg)
@@ -28,6 +29,7 @@ Options is cli.Cli {
   stem as "--stem RIGHT,UP"
   stem_width as "--stem-width MM"
   spacing as "--spacing MM"
+  forking as "--forking PERCENT"
 }
 
 fn Options.description(self) -> Description {
@@ -43,7 +45,7 @@ fn Options.description(self) -> Description {
 
 fn run(options: Options) {
   specimen = Cap.new(options.description())
-  grown = gills.grow(specimen, options.spacing, options.seed)
+  grown = gills.grow(specimen, options.spacing, options.forking, options.seed)
   paper = Sheet.under(specimen, options.pixels)
   diagram_path: Path = if options.diagram is some(file) { file.path() } else { "underside.svg" }
   io.save_or_print(diagram_path, add => add(diagram.draw(specimen, grown, options.spacing, paper)))

@@ -10,6 +10,7 @@ pub data Specimen {
   stem_offset: Percent,  // and this far from the hub.
   stem_width: Percent,
   gills_across: Int where 1 <= it <= 20,
+  forking: Percent,
   seed: Int,
 }
 
