@@ -1,11 +1,12 @@
 // Draws the underside as an SVG picture, whose units are millimeters.
 import markup
-import ./cap { Cap }
 import ./gills { Gill, Kind }
 import ./plane { Point, point }
 import ./sheet { Sheet }
+import ./underside { Underside }
 
-pub fn draw(cap: Cap, gills: [Gill], spacing: F64, sheet: Sheet) -> Text {
+pub fn draw(underside: Underside, sheet: Sheet) -> Text {
+  cap = underside.cap
   size = sheet.size()
   left = number(sheet.corner.x)
   top = number(sheet.corner.y)
@@ -17,7 +18,7 @@ pub fn draw(cap: Cap, gills: [Gill], spacing: F64, sheet: Sheet) -> Text {
     <title>The underside of a mushroom cap</title>
     <rect id="paper" x="{left}" y="{top}" width="{width}" height="{height}" fill="#fdfbf6"/>
     <path id="cap" d="{path(cap.rim.corners)}Z" fill="#f4ead7" stroke="#3a2a20" stroke-width="{number(pen)}"/>
-    {draw_gills(gills, min(spacing * 0.2, pen * 1.5))}
+    {draw_gills(underside.gills, min(underside.spacing * 0.2, pen * 1.5))}
     <circle id="stem" r="{number(cap.stem_radius)}" fill="#dfcfb2" stroke="#3a2a20" stroke-width="{number(pen)}"/>
     {scale_bar(sheet, pen)}
     </svg>

@@ -3,9 +3,9 @@ import cli
 import io
 import ./cap { Cap, CapSize, Description, Percent, Spacing, StemPosition, StemWidth }
 import ./diagram
-import ./gills
 import ./outline { Outline }
 import ./sheet { Pixels, Sheet }
+import ./underside { Habit, Underside }
 
 // Grows the underside of an imaginary mushroom cap. Lengths are in millimeters.
 data Options {
@@ -43,19 +43,23 @@ fn Options.description(self) -> Description {
   }
 }
 
+fn Options.habit(self) -> Habit { Habit { spacing: @spacing, forking: @forking, seed: @seed } }
+
 fn run(options: Options) {
-  specimen = Cap.new(options.description())
-  grown = gills.grow(specimen, options.spacing, options.forking, options.seed)
-  paper = Sheet.under(specimen, options.pixels)
+  grown = Underside.grow(Cap.new(options.description()), options.habit())
+  paper = Sheet.under(grown.cap, options.pixels)
   diagram_path: Path = if options.diagram is some(file) { file.path() } else { "underside.svg" }
-  io.save_or_print(diagram_path, add => add(diagram.draw(specimen, grown, options.spacing, paper)))
+  io.save_or_print(diagram_path, add => add(diagram.draw(grown, paper)))
 }
+
+const no_room: LogLine = "nothing has room to grow: try a smaller --stem-width or --spacing"
 
 fn main() -> u8 {
   options = cli.read<Options>("sporeprint") catch e { return cli.report(e) }
   run(options) catch e {
     return match e {
       cap.StemOutsideCap(_) => io.report(2, "sporeprint: --stem is outside the cap")
+      underside.NothingGrew(_) => io.report(2, "sporeprint: {no_room}")
       io.Error(reason) => io.report(1, "sporeprint: {reason}")
     }
   }

@@ -24,6 +24,8 @@ test "the diagram shows the cap and its stem on the sheet" with scenarios {
 test "a description that makes no sense is refused, and nothing is saved" with scenarios {
   with_tool(() => {
     expect run_command("--stem 50,0") == refusal("--stem is outside the cap")
+    expect run_command("--stem-width 100")
+      == refusal("nothing has room to grow: try a smaller --stem-width or --spacing")
     for arguments in ["--size 0", "--size nan", "--outline square", "--stem 3", "--roughness 101"] {
       expect run_command(arguments).exit_code == 2
     }

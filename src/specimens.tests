@@ -1,6 +1,7 @@
 // Generated caps for the tests. They have any shape, but are coarse enough to grow quickly.
 import ./cap { Cap, CapSize, Description, Percent, StemPosition }
 import ./outline { Outline, Rim }
+import ./underside { Habit }
 
 pub data Specimen {
   outline: Outline,
@@ -30,3 +31,7 @@ pub fn Specimen.cap(self) -> Cap {
 }
 
 pub fn Specimen.spacing(self) -> F64 { (@size / F64(@gills_across)).clamp(0.3, 50.0) }
+
+pub fn Specimen.habit(self) -> Habit {
+  Habit { spacing: @spacing(), forking: @forking, seed: @seed }
+}

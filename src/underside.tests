@@ -1,0 +1,18 @@
+import ./cap { Description }
+import ./specimens { Specimen }
+
+test "spores are released from under the cap, and not from the stem" (specimen: Specimen) {
+  underside = Underside.grow(specimen.cap(), specimen.habit()) catch NothingGrew(_) { return }
+  for index in 0..=200 {
+    release = underside.faces.release(F64(index) / 200.0, index % 2 * 1000)
+    expect release.place().length() > underside.cap.stem_radius
+    expect underside.cap.rim.inset(release.place()) > -0.001  // Faces are rounded to micrometers.
+  }
+}
+
+test "a cap with no room for gills is refused" {
+  expect Underside.grow(Cap.new(Description { stem_width: 100 }), Habit {}) fails NothingGrew {}
+  expect Underside.grow(Cap.new(Description { size: 5 }), Habit {
+    spacing: 50,
+  }) fails NothingGrew {}
+}
