@@ -24,3 +24,17 @@ pub fn Sheet.under(cap: Cap, pixels: Pixels) -> Sheet {
 }
 
 pub fn Sheet.size(self) -> Point { point(F64(@columns), F64(@rows)) * @pixel_size }
+
+// Returns the index of the pixel at a place, counting row by row, or none if it's off the sheet.
+pub fn Sheet.pixel_at(self, place: Point) -> Size? {
+  offset = (place - @corner) / @pixel_size
+  column = try offset.x.floor().to_int(0, @columns - 1)
+  row = try offset.y.floor().to_int(0, @rows - 1)
+  row * @columns + column
+}
+
+test "pixels are counted row by row from the top left" {
+  sheet = Sheet { corner: point(-2, -1), pixel_size: 0.5, columns: 8, rows: 4 }
+  expect sheet.pixel_at(point(-2, -1)) == 0 and sheet.pixel_at(point(-1.4, 0.1)) == 17
+  expect sheet.pixel_at(each(point(-2.1, 0), point(2, 0), point(0, -1.1), point(0, 1))) is none
+}

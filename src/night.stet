@@ -1,0 +1,73 @@
+// The fall of spores. They're numbered in the order of their release, and each one's fate follows
+// from its number. A Night doesn't know how long it will last, so that can't move a spore.
+import random
+import ./plane { Point, floor, point }
+import ./sheet { Sheet }
+import ./underside { Underside }
+
+pub type Minutes = Int where 0 <= it <= 72 * 60
+
+// The spores that a pixel under full, ripe gills gets in an hour.
+const spores_per_pixel_hour = 1.2
+
+pub type Night {
+  underside: read Underside,
+  pub readonly sheet: Sheet,
+  pub readonly spores_per_minute: u32,
+  seed: Int,
+}
+
+// A larger picture gets more and finer spores, so that its tone is the same.
+pub fn Night.new(underside: Underside, sheet: Sheet, seed: Int) -> Night {
+  // Each face dusts a strip that's about half the spacing wide.
+  pixels = underside.faces.area() * underside.spacing / 2.0 / (sheet.pixel_size * sheet.pixel_size)
+  spores_per_minute = u32(floor(pixels * spores_per_pixel_hour / 60.0) + 1)
+  Night { underside, sheet, spores_per_minute, seed }
+}
+
+// Returns where a spore comes to rest, or none if it sticks to the side of the stem.
+fn Night.landing(self, spore: Size) -> Point? {
+  // The streams with small numbers grow the cap.
+  var rng = random.stream(@seed, spore + 100)
+  release = @underside.faces.release(rng.float(), rng.below(1001))
+
+  // It's shot clear of the gill's edge, which leaves a pale line, and then wavers as it falls. A
+  // few waver a long way, and make a haze.
+  shot = release.throw * (0.18 + 0.82 * rng.float() * rng.float().sqrt())
+  waver = @underside.spacing * if rng.chance(0.07) { 0.7 } else { 0.035 }
+  place = release.place() + shot + point(rng.normal(), rng.normal()) * waver
+  if place.length() > @underside.cap.stem_radius { place } else { none }
+}
+
+// Returns the pixel that a spore lands on, or none if it misses the sheet.
+fn Night.pixel_hit(self, spore: Size) -> Size? { @sheet.pixel_at(try @landing(spore)) }
+
+// Counts the spores on each pixel, row by row, after the cap has rested for this long.
+pub fn Night.deposit(self, minutes: Minutes) -> List<u32> {
+  // It has every spore that was released in that time and landed, and no others.
+  claim result.size == @sheet.columns * @sheet.rows
+  claim every pixel in 0..result.size {
+    result[pixel]
+      == range_list(0, minutes * @spores_per_minute).count(spore => @pixel_hit(spore) == pixel)
+  }
+
+  var counts = List.filled(@sheet.columns * @sheet.rows, u32(0))
+  for spore in 0..minutes * @spores_per_minute {
+    invariant every pixel in 0..counts.size {
+      counts[pixel] == range_list(0, spore).count(earlier => @pixel_hit(earlier) == pixel)
+    }
+
+    if @pixel_hit(spore) is some(pixel) { counts[pixel] += 1 }
+  }
+
+  counts
+}
+
+// A longer night keeps every spore of a shorter one in the same place.
+pub proof fn longer_night_keeps_every_spore(night: Night, shorter: Minutes, longer: Minutes) {
+  require shorter <= longer
+
+  claim if night.deposit(shorter) returns early and night.deposit(longer) returns late {
+    early.size == late.size and every pixel in 0..early.size { early[pixel] <= late[pixel] }
+  }
+}
