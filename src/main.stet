@@ -1,13 +1,17 @@
 // The command line: reads the description of a cap, and saves its pictures.
 import cli
+import colors { Color }
 import io
 import ./cap { Cap, CapSize, Description, Percent, Spacing, StemPosition, StemWidth }
 import ./diagram
+import ./night { Hours, Night }
 import ./outline { Outline }
+import ./plane { floor }
+import ./print { Opaque }
 import ./sheet { Pixels, Sheet }
 import ./underside { Habit, Underside }
 
-// Grows the underside of an imaginary mushroom cap. Lengths are in millimeters.
+// Grows the underside of an imaginary mushroom cap, and saves a diagram of it and its spore print.
 data Options {
   // round, oval, wavy, kidney, fan, or radii clockwise from the top
   outline: Outline = :named(:round),
@@ -17,8 +21,12 @@ data Options {
   stem_width: StemWidth?,   // the stem's diameter (default: 15% of the size)
   spacing: Spacing = 1.2,   // a new gill starts only in a gap that is wider than this
   forking: Percent = 15,    // how many of the new gills are forks
+  color: Opaque?,           // the spores' color, as in CSS (default: rust brown)
+  paper: Opaque?,           // the paper's color (default: cream, or charcoal for pale spores)
+  hours: Hours = 10,        // how long the cap rests
   seed: Int = 1,            // another number grows another specimen
   pixels: Pixels = 1600,    // the longer side of the pictures
+  print: cli.File?,         // where to save the print (default: print.ppm)
   diagram: cli.File?,       // where to save the diagram (default: underside.svg)
 }
 
@@ -30,6 +38,8 @@ Options is cli.Cli {
   stem_width as "--stem-width MM"
   spacing as "--spacing MM"
   forking as "--forking PERCENT"
+  color as "--color COLOR"
+  paper as "--paper COLOR"
 }
 
 fn Options.description(self) -> Description {
@@ -45,11 +55,23 @@ fn Options.description(self) -> Description {
 
 fn Options.habit(self) -> Habit { Habit { spacing: @spacing, forking: @forking, seed: @seed } }
 
+type SameFile {}
+
 fn run(options: Options) {
   grown = Underside.grow(Cap.new(options.description()), options.habit())
   paper = Sheet.under(grown.cap, options.pixels)
+  print_path: Path = if options.print is some(file) { file.path() } else { "print.ppm" }
   diagram_path: Path = if options.diagram is some(file) { file.path() } else { "underside.svg" }
+
+  // Two names can only be found to be one file once it exists, so this asks again after a save.
+  if io.is_same_file(print_path, diagram_path) { fail SameFile {} }
   io.save_or_print(diagram_path, add => add(diagram.draw(grown, paper)))
+  if io.is_same_file(print_path, diagram_path) { fail SameFile {} }
+
+  counts = Night.new(grown, paper, options.seed).deposit(floor(options.hours * 60.0 + 0.5))
+  spore_color: Color = options.color else print.rust_brown
+  paper_color: Color = options.paper else print.paper_for(spore_color)
+  io.save_or_print(print_path, add => add(print.develop(paper, counts, spore_color, paper_color)))
 }
 
 const no_room: LogLine = "nothing has room to grow: try a smaller --stem-width or --spacing"
@@ -60,6 +82,7 @@ fn main() -> u8 {
     return match e {
       cap.StemOutsideCap(_) => io.report(2, "sporeprint: --stem is outside the cap")
       underside.NothingGrew(_) => io.report(2, "sporeprint: {no_room}")
+      SameFile(_) => io.report(2, "sporeprint: --print and --diagram are the same file")
       io.Error(reason) => io.report(1, "sporeprint: {reason}")
     }
   }

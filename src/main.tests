@@ -1,5 +1,5 @@
 // These tests run the real main on a simulated machine.
-import server/scenarios { CommandResult, read_file, run_command }
+import server/scenarios { CommandResult, read_file, read_file_bytes, run_command }
 
 fn with_tool(scene: fn()) { scenarios.run(main, autostart: false, scene) }
 
@@ -21,12 +21,68 @@ test "the diagram shows the cap and its stem on the sheet" with scenarios {
   })
 }
 
+// Runs the tool on a small round cap, and returns the red of each pixel, row by row.
+fn reds(arguments: Str) -> List<u8> {
+  expect run_command("--size 20 --roughness 0 --pixels 60 {arguments}") == CommandResult {}
+  picture = read_file_bytes("print.ppm") else panic("the print wasn't saved")
+  pixels = picture.strip_prefix("P6\n60 60\n255\n") else panic("the header is wrong")
+  expect pixels.size == 60 * 60 * 3
+  List.filled_by(60 * 60, pixel => pixels[pixel * 3])
+}
+
+test "a longer night darkens the same print, under the same underside" with scenarios {
+  with_tool(() => {
+    var before = reds("--hours 0")
+    underside_before = saved("underside.svg")
+    expect before.all(red => red == 0xf6)
+    for hours in ["0.5", "0.55", "3", "12"] {
+      after = reds("--hours {hours}")
+      expect after != before and saved("underside.svg") == underside_before
+      for pixel, red in after { expect red <= before[pixel] }
+      before = after
+    }
+
+    expect before[30 * 60 + 30] == 0xf6  // under the stem
+  })
+}
+
+test "the seed alone chooses the specimen" with scenarios {
+  with_tool(() => {
+    expect reds("--seed 7") == reds("--seed 7")
+    expect reds("--seed 7") != reds("--seed -7")
+  })
+}
+
+test "pale spores get dark paper, unless another is chosen" with scenarios {
+  with_tool(() => {
+    pale = reds("--color white")
+    expect pale[0] == 0x16 and pale.any(red => red > 0xe0)
+    expect reds("--color white --paper #204060")[0] == 0x20
+  })
+}
+
+test "one picture isn't saved over the other" with scenarios {
+  with_tool(() => {
+    expect run_command("--pixels 50 --print both --diagram ./both")
+      == refusal("--print and --diagram are the same file")
+  })
+}
+
 test "a description that makes no sense is refused, and nothing is saved" with scenarios {
   with_tool(() => {
     expect run_command("--stem 50,0") == refusal("--stem is outside the cap")
     expect run_command("--stem-width 100")
       == refusal("nothing has room to grow: try a smaller --stem-width or --spacing")
-    for arguments in ["--size 0", "--size nan", "--outline square", "--stem 3", "--roughness 101"] {
+    for arguments in [
+      "--size 0",
+      "--size nan",
+      "--outline square",
+      "--stem 3",
+      "--roughness 101",
+      "--hours -1",
+      "--color transparent",
+      "--paper mauvish",
+    ] {
       expect run_command(arguments).exit_code == 2
     }
 

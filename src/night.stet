@@ -5,6 +5,7 @@ import ./plane { Point, floor, point }
 import ./sheet { Sheet }
 import ./underside { Underside }
 
+pub type Hours = F64 where 0.0 <= it <= 72.0, "must be from 0 to 72"
 pub type Minutes = Int where 0 <= it <= 72 * 60
 
 // The spores that a pixel under full, ripe gills gets in an hour.
