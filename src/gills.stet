@@ -9,8 +9,11 @@ import ./plane { Point, floor, heading, micrometers }
 // A full gill starts at the stem, a short one in the open, and a fork on the side of another gill.
 pub type Kind = full | short | fork
 
-// The path has a point on each ring that the gill reached.
-pub data Gill { kind: Kind, path: List<Point> }
+// The path has a point on each ring that the gill reached, and `gaps` has an item for each segment.
+pub data Gill { kind: Kind, path: List<Point>, gaps: List<Gaps> = [] }
+
+// The gaps on a gill's counterclockwise and clockwise sides, as shares of the spacing.
+pub data Gaps { before: F64, after: F64 }
 
 const stem_clearance = 0.05  // The first ring is this many millimeters from the stem.
 
@@ -72,15 +75,25 @@ fn Grower.advance(edit self, next_radius: Int) {
 
   radius = @radius()
   @front.retain(tip => @cap.rim.contains(place_at(radius, tip.angle)))
-  for tip in @front.tips {
-    @shoots[tip.gill].gill.path.push(place_at(radius, tip.angle))
+  for index, tip in @front.tips {
+    gaps = @gaps_beside(index)
+    edit gill = @shoots[tip.gill].gill
+    gill.path.push(place_at(radius, tip.angle))
+    gill.gaps.push(gaps)
+  }
+}
+
+// A gill only feels so much of a gap, since the one beside the rim may run on around the ring.
+fn Grower.gaps_beside(self, index: Size) -> Gaps {
+  Gaps {
+    before: min(@width(@front.gap_before(index)) / @spacing, 1.3),
+    after: min(@width(@front.gap(index)) / @spacing, 1.3),
   }
 }
 
 // A tip leans away from its nearer neighbor, which evens out the gaps, and wanders a little.
 fn Grower.swerve(self, index: Size) -> Int {
-  before = min(@width(@front.gap_before(index)) / @spacing, 1.2)
-  after = min(@width(@front.gap(index)) / @spacing, 1.2)
+  Gaps { before, after } = @gaps_beside(index)
   place = place_at(@radius(), @front.tips[index].angle)
   slope = 0.2 * (after - before) + 0.12 * @sway.at(place) + 0.05 * @wobble.at(place)
   @angle_of(slope * @step)

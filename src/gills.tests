@@ -115,3 +115,18 @@ test "forking chooses between forks and short gills" {
   forked = grow(cap, 1.0, 100, 1)
   expect forked.count(gill => gill.kind == :fork) > 10 * forked.count(gill => gill.kind == :short)
 }
+
+test "a gill knows which side its wider gap is on" {
+  gills = grow(Cap.new(Description {}), 1.0, 100, 1)
+  for gill in gills.filter(gill => gill.kind == :fork) {
+    // On its first step, a fork leans away from its parent, into the gap that it was started for.
+    start = gill.path[0]
+    parent =
+      gills.first_where(other => other.path[1..].has(start)) else panic("a fork has a parent")
+    next = (parent.path.find(start) else panic("it was just found")) + 1
+    if parent.path.get(next) is some(sibling) {
+      is_clockwise = side(point(0, 0), sibling, gill.path[1]) > 0.0
+      expect is_clockwise == (gill.gaps[0].after > gill.gaps[0].before)
+    }
+  }
+}

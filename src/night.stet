@@ -34,8 +34,8 @@ fn Night.landing(self, spore: Size) -> Point? {
 
   // It's shot clear of the gill's edge, which leaves a pale line, and then wavers as it falls. A
   // few waver a long way, and make a haze.
-  shot = release.throw * (0.18 + 0.82 * rng.float() * rng.float().sqrt())
-  waver = @underside.spacing * if rng.chance(0.07) { 0.7 } else { 0.035 }
+  shot = release.throw * (0.2 + 0.8 * rng.float() * rng.float().sqrt().sqrt())
+  waver = @underside.spacing * if rng.chance(0.09) { 2.5 * rng.float() } else { 0.035 }
   place = release.place() + shot + point(rng.normal(), rng.normal()) * waver
   if place.length() > @underside.cap.stem_radius { place } else { none }
 }
