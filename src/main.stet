@@ -4,6 +4,7 @@ import colors { Color }
 import io
 import ./cap { Cap, CapSize, Description, Percent, Spacing, StemPosition, StemWidth }
 import ./diagram
+import ./draft { Degrees, Draft }
 import ./night { Hours, Night }
 import ./outline { Outline }
 import ./plane { floor }
@@ -15,19 +16,21 @@ import ./underside { Habit, Underside }
 data Options {
   // round, oval, wavy, kidney, fan, or radii clockwise from the top
   outline: Outline = :named(:round),
-  size: CapSize = 80,       // the cap's width or height, whichever is longer
-  roughness: Percent = 30,  // how uneven the rim is
-  stem: StemPosition?,      // how far the stem is from the middle (default: to suit the outline)
-  stem_width: StemWidth?,   // the stem's diameter (default: 15% of the size)
-  spacing: Spacing = 1.2,   // a new gill starts only in a gap that is wider than this
-  forking: Percent = 15,    // how many of the new gills are forks
-  color: Opaque?,           // the spores' color, as in CSS (default: rust brown)
-  paper: Opaque?,           // the paper's color (default: cream, or charcoal for pale spores)
-  hours: Hours = 10,        // how long the cap rests
-  seed: Int = 1,            // another number grows another specimen
-  pixels: Pixels = 1600,    // the longer side of the pictures
-  print: cli.File?,         // where to save the print (default: print.ppm)
-  diagram: cli.File?,       // where to save the diagram (default: underside.svg)
+  size: CapSize = 80,          // the cap's width or height, whichever is longer
+  roughness: Percent = 30,     // how uneven the rim is
+  stem: StemPosition?,         // how far the stem is from the middle (default: to suit the outline)
+  stem_width: StemWidth?,      // the stem's diameter (default: 15% of the size)
+  spacing: Spacing = 1.2,      // a new gill starts only in a gap that is wider than this
+  forking: Percent = 15,       // how many of the new gills are forks
+  color: Opaque?,              // the spores' color, as in CSS (default: rust brown)
+  paper: Opaque?,              // the paper's color (default: cream, or charcoal for pale spores)
+  hours: Hours = 10,           // how long the cap rests
+  draft: Percent = 0,          // how strong the draft is
+  draft_toward: Degrees = 60,  // where it blows to, clockwise from the top
+  seed: Int = 1,               // another number grows another specimen
+  pixels: Pixels = 1600,       // the longer side of the pictures
+  print: cli.File?,            // where to save the print (default: print.ppm)
+  diagram: cli.File?,          // where to save the diagram (default: underside.svg)
 }
 
 Options is cli.Cli {
@@ -40,6 +43,8 @@ Options is cli.Cli {
   forking as "--forking PERCENT"
   color as "--color COLOR"
   paper as "--paper COLOR"
+  draft as "--draft PERCENT"
+  draft_toward as "--draft-toward DEGREES"
 }
 
 fn Options.description(self) -> Description {
@@ -59,7 +64,8 @@ type SameFile {}
 
 fn run(options: Options) {
   grown = Underside.grow(Cap.new(options.description()), options.habit())
-  paper = Sheet.under(grown.cap, options.pixels)
+  breeze = Draft { strength: options.draft, toward: options.draft_toward }
+  paper = Sheet.under(grown.cap, breeze, options.pixels)
   print_path: Path = if options.print is some(file) { file.path() } else { "print.ppm" }
   diagram_path: Path = if options.diagram is some(file) { file.path() } else { "underside.svg" }
 
@@ -68,7 +74,7 @@ fn run(options: Options) {
   io.save_or_print(diagram_path, add => add(diagram.draw(grown, paper)))
   if io.is_same_file(print_path, diagram_path) { fail SameFile {} }
 
-  counts = Night.new(grown, paper, options.seed).deposit(floor(options.hours * 60.0 + 0.5))
+  counts = Night.new(grown, breeze, paper, options.seed).deposit(floor(options.hours * 60.0 + 0.5))
   spore_color: Color = options.color else print.rust_brown
   paper_color: Color = options.paper else print.paper_for(spore_color)
   io.save_or_print(print_path, add => add(print.develop(paper, counts, spore_color, paper_color)))

@@ -61,6 +61,16 @@ test "pale spores get dark paper, unless another is chosen" with scenarios {
   })
 }
 
+test "a draft gets more paper downwind, in both pictures" with scenarios {
+  with_tool(() => {
+    arguments = "--size 20 --roughness 0 --pixels 70 --draft 100 --draft-toward 90"
+    expect run_command(arguments) == CommandResult {}
+    expect saved("underside.svg")
+      .contains(`width="70" height="52" viewBox="-13.000 -13.000 35.000 26.000"`)
+    expect read_file_bytes("print.ppm") is some(picture) and picture.starts_with("P6\n70 52\n")
+  })
+}
+
 test "one picture isn't saved over the other" with scenarios {
   with_tool(() => {
     expect run_command("--pixels 50 --print both --diagram ./both")

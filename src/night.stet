@@ -1,6 +1,7 @@
 // The fall of spores. They're numbered in the order of their release, and each one's fate follows
 // from its number. A Night doesn't know how long it will last, so that can't move a spore.
 import random
+import ./draft { Air, Draft }
 import ./plane { Point, floor, point }
 import ./sheet { Sheet }
 import ./underside { Underside }
@@ -13,17 +14,18 @@ const spores_per_pixel_hour = 1.2
 
 pub type Night {
   underside: read Underside,
+  air: Air,
   pub readonly sheet: Sheet,
   pub readonly spores_per_minute: u32,
   seed: Int,
 }
 
 // A larger picture gets more and finer spores, so that its tone is the same.
-pub fn Night.new(underside: Underside, sheet: Sheet, seed: Int) -> Night {
+pub fn Night.new(underside: Underside, draft: Draft, sheet: Sheet, seed: Int) -> Night {
   // Each face dusts a strip that's about half the spacing wide.
   pixels = underside.faces.area() * underside.spacing / 2.0 / (sheet.pixel_size * sheet.pixel_size)
   spores_per_minute = u32(floor(pixels * spores_per_pixel_hour / 60.0) + 1)
-  Night { underside, sheet, spores_per_minute, seed }
+  Night { underside, air: Air.new(draft, underside.cap, seed), sheet, spores_per_minute, seed }
 }
 
 // Returns where a spore comes to rest, or none if it sticks to the side of the stem.
@@ -36,7 +38,8 @@ fn Night.landing(self, spore: Size) -> Point? {
   // few waver a long way, and make a haze.
   shot = release.throw * (0.2 + 0.8 * rng.float() * rng.float().sqrt().sqrt())
   waver = @underside.spacing * if rng.chance(0.09) { 2.5 * rng.float() } else { 0.035 }
-  place = release.place() + shot + point(rng.normal(), rng.normal()) * waver
+  falling = release.place() + shot + point(rng.normal(), rng.normal()) * waver
+  place = @air.carry(falling, spore / @spores_per_minute, edit rng)
   if place.length() > @underside.cap.stem_radius { place } else { none }
 }
 

@@ -2,9 +2,9 @@ import ./cap { Cap, Description }
 import ./specimens { Specimen }
 import ./underside { Habit, NothingGrew }
 
-test "a longer night only adds spores" (specimen: Specimen, first: u8, more: u8) {
+test "a longer night only adds spores" (specimen: Specimen, draft: Draft, first: u8, more: u8) {
   underside = Underside.grow(specimen.cap(), specimen.habit()) catch NothingGrew(_) { return }
-  night = Night.new(underside, Sheet.under(underside.cap, 50), specimen.seed)
+  night = Night.new(underside, draft, Sheet.under(underside.cap, draft, 50), specimen.seed)
   early = night.deposit(first)
   late = night.deposit(Int(first) + more)
   for pixel, count in early { expect count <= late[pixel] }
@@ -12,9 +12,11 @@ test "a longer night only adds spores" (specimen: Specimen, first: u8, more: u8)
 
 test "nearly every spore reaches the paper, and none lands under the stem" {
   underside = Underside.grow(Cap.new(Description {}), Habit {})
-  night = Night.new(underside, Sheet.under(underside.cap, 200), 1)
+  draft = Draft { strength: each(0, 100) }
+  night = Night.new(underside, draft, Sheet.under(underside.cap, draft, 200), 1)
   released = 120 * Int(night.spores_per_minute)
-  expect released * 99 / 100 < night.deposit(120).sum(count => Int(count)) <= released
+  least_percent = if draft.strength == 0 { 99 } else { 90 }
+  expect released * least_percent / 100 < night.deposit(120).sum(count => Int(count)) <= released
   expect night.deposit(0).all(count => count == 0)
   for spore in 0..released {
     if night.landing(spore) is some(place) { expect place.length() > 6.0 }
@@ -23,8 +25,8 @@ test "nearly every spore reaches the paper, and none lands under the stem" {
 
 test "spores fall beside the gills, and leave a pale line under each one" {
   underside = Underside.grow(Cap.new(Description { size: 30 }), Habit { spacing: 3, forking: 0 })
-  sheet = Sheet.under(underside.cap, 400)
-  counts = Night.new(underside, sheet, 1).deposit(600)
+  sheet = Sheet.under(underside.cap, Draft {}, 400)
+  counts = Night.new(underside, Draft {}, sheet, 1).deposit(600)
   var under = 0, beside = 0
   for gill in underside.gills {
     for index in 1..gill.path.size {

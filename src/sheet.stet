@@ -1,6 +1,7 @@
 // The sheet of paper. The print and the diagram share it, so that one can be laid over the other.
 import ./cap { Cap }
-import ./plane { Point, floor, point }
+import ./draft { Draft }
+import ./plane { Bounds, Point, floor, point }
 
 pub type Pixels = Int where 50 <= it <= 6000, "must be from 50 to 6000"
 
@@ -11,10 +12,13 @@ pub data Sheet {
   rows: Int where 1 <= it <= 6000,
 }
 
-// Cuts a sheet with a margin around the cap, and `pixels` along its longer side.
-pub fn Sheet.under(cap: Cap, pixels: Pixels) -> Sheet {
-  bounds = cap.bounds()
-  margin = bounds.longer_side() * 0.15
+// Cuts a sheet with a margin around the cap and its trail, and `pixels` along its longer side.
+pub fn Sheet.under(cap: Cap, draft: Draft, pixels: Pixels) -> Sheet {
+  Bounds { low, high } = cap.bounds()
+  cap_size = cap.bounds().longer_side()
+  trail = draft.trail(cap_size)
+  bounds = Bounds.around([low, high, low + trail, high + trail])
+  margin = cap_size * 0.15
   size = bounds.size() + point(margin, margin) * 2
   pixel_size = size.max_abs_component() / F64(pixels)
   columns = floor(size.x / pixel_size + 0.5)
