@@ -54,6 +54,9 @@ pub fn Cap.new(description: Description) -> Cap {
   Cap { rim: rim.moved(-stem), stem_radius: stem_width / 2.0 }
 }
 
+// Nothing grows within this of the stem's center. It leaves room for rounding to micrometers.
+pub fn Cap.bare_radius(self) -> F64 { @stem_radius + 0.05 }
+
 // The distance from the center of the stem to the farthest part of the rim.
 pub fn Cap.reach(self) -> F64 {
   @rim.corners.map(corner => corner.length()).max() else panic("a rim has corners")

@@ -15,8 +15,6 @@ pub data Gill { kind: Kind, path: List<Point>, gaps: List<Gaps> = [] }
 // The gaps on a gill's counterclockwise and clockwise sides, as shares of the spacing.
 pub data Gaps { before: F64, after: F64 }
 
-const stem_clearance = 0.05  // The first ring is this many millimeters from the stem.
-
 // `forking` is the chance that a widening gap is filled by a fork and not by a short gill.
 pub fn grow(cap: Cap, spacing: Spacing, forking: Percent, seed: Int) -> List<Gill> {
   reach = cap.reach()
@@ -30,7 +28,7 @@ pub fn grow(cap: Cap, spacing: Spacing, forking: Percent, seed: Int) -> List<Gil
     sway: Noise.new(edit rng, reach * 0.3),
     wobble: Noise.new(edit rng, spacing * 3.0),
     rng,
-    front: Front.new(micrometers(spacing), micrometers(cap.stem_radius + stem_clearance)),
+    front: Front.new(micrometers(spacing), micrometers(cap.bare_radius())),
   }
 
   grower.fill_gaps(:full)

@@ -1,0 +1,131 @@
+// Grows pores outward from the stem. Each one starts in a gap, and widens until it meets the
+// others.
+import math { tau }
+import random
+import ./cap { Cap, Spacing }
+import ./plane { Bounds, Point, floor, heading, point }
+
+// The mouth is a convex polygon around the center.
+pub data Pore { center: Point, mouth: List<Point> }
+
+// These are shares of the spacing.
+const wall = 0.16           // between two mouths
+const widest_radius = 0.75  // of a mouth that meets no others
+
+pub fn grow(cap: Cap, spacing: Spacing, seed: Int) -> List<Pore> {
+  // A face's ends have to be farther from the stem the longer it is (see `Face.clears`), and a
+  // mouth's side is at most twice its radius.
+  inner_radius = cap.bare_radius().hypot(spacing * widest_radius * 1.5)
+  layout = lay_out(cap, inner_radius + spacing * 0.3, spacing, seed)
+  layout.centers.filter_map(center => {
+    fit(
+      center,
+      open_mouth(layout, center),
+      corner => corner.length() > inner_radius and cap.rim.contains(corner),
+    )
+  })
+}
+
+// The pores' centers, with a grid to find the nearby ones. A cell is too small to hold two.
+type Layout {
+  spacing: F64,
+  corner: Point,
+  columns: Int,
+  cells: List<u32?>,  // indexes into `centers`
+  centers: List<Point> = [],
+}
+
+fn Layout.new(bounds: Bounds, spacing: F64) -> Layout {
+  // The margin lets a search around any center stay on the grid.
+  margin = point(spacing, spacing) * 3
+  cells_across = (bounds.size() + margin * 2) / (spacing * 0.7)
+  columns = floor(cells_across.x) + 1
+  cells = List<u32?>.filled(columns * (floor(cells_across.y) + 1), none)
+  Layout { spacing, corner: bounds.low - margin, columns, cells }
+}
+
+fn Layout.cell_at(self, place: Point) -> (Int, Int) {
+  offset = (place - @corner) / (@spacing * 0.7)
+  (floor(offset.x), floor(offset.y))
+}
+
+// Calls `found` for the centers within `distance` of a place, and stops if it returns true.
+fn Layout.any_near(self, place: Point, distance: F64, found: fn(Point) -> Bool) -> Bool {
+  (left, top) = @cell_at(place - point(distance, distance))
+  (right, bottom) = @cell_at(place + point(distance, distance))
+  for row in top..=bottom {
+    for column in left..=right {
+      index = @cells[row * @columns + column] else continue
+      if (@centers[index] - place).length() <= distance and found(@centers[index]) { return true }
+    }
+  }
+
+  false
+}
+
+fn Layout.add(edit self, center: Point) {
+  (column, row) = @cell_at(center)
+  @cells[row * @columns + column] = u32(@centers.size)
+  @centers.push(center)
+}
+
+// Tries places around ever wider rings, and starts a pore wherever no other is within the spacing.
+fn lay_out(cap: Cap, first_radius: F64, spacing: F64, seed: Int) -> Layout {
+  var rng = random.stream(seed, 1), layout = Layout.new(cap.bounds(), spacing)
+  step = spacing * 0.3
+  for ring in 0..floor((cap.reach() - first_radius) / step) + 1 {
+    radius = first_radius + F64(ring) * step
+    tries = floor(tau * radius / step) + 1
+    first_turn = rng.float()
+    for attempt in 0..tries {
+      turns = first_turn + (F64(attempt) + rng.float()) / F64(tries)
+      place = heading(turns) * (radius + rng.float() * step)
+      if cap.rim.contains(place) and not layout.any_near(place, spacing, _ => true) {
+        layout.add(place)
+      }
+    }
+  }
+
+  layout
+}
+
+// Starts with a round mouth, and cuts it back to the wall that it shares with each neighbor.
+fn open_mouth(layout: Layout, center: Point) -> List<Point> {
+  radius = layout.spacing * widest_radius
+  var mouth = List.filled_by(10, corner => center + heading(F64(corner) / 10.0) * radius)
+  _ = layout.any_near(center, radius * 2.0 + layout.spacing * wall, neighbor => {
+    if (neighbor - center).normalize() is some(toward) {
+      limit = center.mix(neighbor, 0.5).dot(toward) - layout.spacing * wall / 2.0
+      mouth = cut(mouth, toward, limit)
+    }
+
+    false
+  })
+
+  mouth
+}
+
+// Keeps the part of a convex polygon that's no farther than `limit` in the direction `toward`.
+fn cut(polygon: [Point], toward: Point, limit: F64) -> List<Point> {
+  var kept = List<Point>()
+  for index, corner in polygon {
+    next = polygon[(index + 1) % polygon.size]
+    over = corner.dot(toward) - limit
+    next_over = next.dot(toward) - limit
+    if over <= 0.0 { kept.push(corner) }
+    if over * next_over < 0.0 { kept.push(corner.mix(next, over / (over - next_over))) }
+  }
+
+  kept
+}
+
+// Shrinks a pore that's beside the stem or the rim until it fits. It closes if even a small one
+// won't.
+fn fit(center: Point, mouth: [Point], has_room: fn(Point) -> Bool) -> Pore? {
+  for scale in [1.0, 0.85, 0.7, 0.55, 0.4] {
+    shrunk = mouth.map(corner => center.mix(corner, scale))
+    if shrunk.all(corner => has_room(corner)) { return Pore { center, mouth: shrunk } }
+  }
+
+  none
+}
