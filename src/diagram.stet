@@ -2,6 +2,7 @@
 import markup
 import ./gills { Gill, Kind }
 import ./plane { Point, point }
+import ./pores { Pore }
 import ./sheet { Sheet }
 import ./underside { Underside }
 
@@ -13,12 +14,17 @@ pub fn draw(underside: Underside, sheet: Sheet) -> Text {
   width = number(size.x)
   height = number(size.y)
   pen = size.max_abs_component() / 500.0
+  growth = match underside.growth {
+    :gills(all) => Html.join(draw_gills(all, min(underside.spacing * 0.2, pen * 1.5)))
+    :pores(all) => draw_pores(all)
+  }
+
   picture: Html = """
     <svg xmlns="http://www.w3.org/2000/svg" width="{sheet.columns}" height="{sheet.rows}" viewBox="{left} {top} {width} {height}" stroke-linecap="round" stroke-linejoin="round">
     <title>The underside of a mushroom cap</title>
     <rect id="paper" x="{left}" y="{top}" width="{width}" height="{height}" fill="#fdfbf6"/>
     <path id="cap" d="{path(cap.rim.corners)}Z" fill="#f4ead7" stroke="#3a2a20" stroke-width="{number(pen)}"/>
-    {draw_gills(underside.gills, min(underside.spacing * 0.2, pen * 1.5))}
+    {growth}
     <circle id="stem" r="{number(cap.stem_radius)}" fill="#dfcfb2" stroke="#3a2a20" stroke-width="{number(pen)}"/>
     {scale_bar(sheet, pen)}
     </svg>
@@ -47,6 +53,12 @@ fn draw_gills(gills: [Gill], pen: F64) -> List<Html> {
 
       """
   })
+}
+
+fn draw_pores(pores: [Pore]) -> Html {
+  var mouths: Html = ""
+  for pore in pores { mouths.add("<path d=\"{path(pore.mouth)}Z\"/>\n") }
+  "<g id=\"pores\" fill=\"#7d5533\">\n{mouths}</g>\n"
 }
 
 // A bar of a round length, in the bottom left corner.

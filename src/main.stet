@@ -20,7 +20,8 @@ data Options {
   roughness: Percent = 30,     // how uneven the rim is
   stem: StemPosition?,         // how far the stem is from the middle (default: to suit the outline)
   stem_width: StemWidth?,      // the stem's diameter (default: 15% of the size)
-  spacing: Spacing = 1.2,      // a new gill starts only in a gap that is wider than this
+  pores: Bool,                 // grow pores in place of gills
+  spacing: Spacing = 1.2,      // a new gill or pore starts only in a gap that is wider than this
   forking: Percent = 15,       // how many of the new gills are forks
   color: Opaque?,              // the spores' color, as in CSS (default: rust brown)
   paper: Opaque?,              // the paper's color (default: cream, or charcoal for pale spores)
@@ -58,7 +59,9 @@ fn Options.description(self) -> Description {
   }
 }
 
-fn Options.habit(self) -> Habit { Habit { spacing: @spacing, forking: @forking, seed: @seed } }
+fn Options.habit(self) -> Habit {
+  Habit { has_pores: @pores, spacing: @spacing, forking: @forking, seed: @seed }
+}
 
 type SameFile {}
 

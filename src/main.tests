@@ -46,6 +46,20 @@ test "a longer night darkens the same print, under the same underside" with scen
   })
 }
 
+test "the diagram has gills or pores, and either leaves a print" with scenarios {
+  with_tool(() => {
+    expect reds("--forking 50").any(red => red < 0x80)
+    for kind in ["full", "short", "fork"] {
+      group = saved("underside.svg").split_text("<g id=\"{kind}-gills\"").get(1) else ""
+      expect group.cut_text("</g>").0.contains("<path")
+    }
+
+    expect reds("--pores").any(red => red < 0xa0)
+    svg = saved("underside.svg")
+    expect svg.contains(`<g id="pores"`) and svg.count("<path") > 100 and not svg.contains("gills")
+  })
+}
+
 test "the seed alone chooses the specimen" with scenarios {
   with_tool(() => {
     expect reds("--seed 7") == reds("--seed 7")

@@ -28,7 +28,8 @@ test "spores fall beside the gills, and leave a pale line under each one" {
   sheet = Sheet.under(underside.cap, Draft {}, 400)
   counts = Night.new(underside, Draft {}, sheet, 1).deposit(600)
   var under = 0, beside = 0
-  for gill in underside.gills {
+  :gills(gills) = underside.growth else panic("gills were asked for")
+  for gill in gills {
     for index in 1..gill.path.size {
       place = gill.path[index]
       aside = (place - gill.path[index - 1]).perpendicular().normalize_or_zero() * 0.5

@@ -11,6 +11,7 @@ pub data Specimen {
   stem_offset: Percent,  // and this far from the hub.
   stem_width: Percent,
   gills_across: Int where 1 <= it <= 20,
+  has_pores: Bool,
   forking: Percent,
   seed: Int,
 }
@@ -33,5 +34,5 @@ pub fn Specimen.cap(self) -> Cap {
 pub fn Specimen.spacing(self) -> F64 { (@size / F64(@gills_across)).clamp(0.3, 50.0) }
 
 pub fn Specimen.habit(self) -> Habit {
-  Habit { spacing: @spacing(), forking: @forking, seed: @seed }
+  Habit { has_pores: @has_pores, spacing: @spacing(), forking: @forking, seed: @seed }
 }

@@ -1,33 +1,61 @@
-// A cap with its gills fully grown, and how freely each part of them sheds spores.
+// A cap with its gills or pores fully grown, and how freely each part of them sheds spores.
 import random
 import ./cap { Cap, Percent, Spacing }
 import ./faces { Faces }
 import ./gills { Gaps, Gill }
 import ./noise { Noise }
 import ./plane { Point, heading }
+import ./pores { Pore }
 
-pub data Habit { spacing: Spacing = 1.2, forking: Percent = 15, seed: Int = 1 }
+pub data Habit {
+  has_pores: Bool = false,
+  spacing: Spacing = 1.2,
+  forking: Percent = 15,
+  seed: Int = 1,
+}
 
+pub type Growth = gills(List<Gill>) | pores(List<Pore>)
 pub type NothingGrew {}
 
 pub type Underside {
   pub readonly cap: Cap,
   pub readonly spacing: Spacing,
-  pub readonly gills: List<Gill>,
+  pub readonly growth: Growth,
   pub readonly faces: Faces,
 }
 
 pub fn Underside.grow(take cap: Cap, habit: Habit) -> Underside {
-  grown = gills.grow(cap, habit.spacing, habit.forking, habit.seed)
-  var rng = random.stream(habit.seed, 2)
+  Habit { spacing, forking, seed, .. } = habit
+  growth: Growth = if habit.has_pores {
+    :pores(pores.grow(cap, spacing, seed))
+  } else {
+    :gills(gills.grow(cap, spacing, forking, seed))
+  }
+
+  var rng = random.stream(seed, 2)
   ripeness = Ripeness.new(cap, edit rng)
   var faces = Faces.new(cap.stem_radius)
-  for gill in grown {
-    add_gill(edit faces, gill, habit.spacing, 0.45 + 0.75 * rng.float(), ripeness)
+  match growth {
+    :gills(all) => for gill in all {
+      add_gill(edit faces, gill, spacing, random_vigor(edit rng), ripeness)
+    }
+    :pores(all) => for pore in all { add_pore(edit faces, pore, random_vigor(edit rng), ripeness) }
   }
 
   if faces.is_empty() { fail NothingGrew {} }
-  Underside { cap, spacing: habit.spacing, gills: grown, faces }
+  Underside { cap, spacing, growth, faces }
+}
+
+// Some gills and pores shed more freely than their neighbors.
+fn random_vigor(edit rng: random.Rng) -> F64 { 0.45 + 0.75 * rng.float() }
+
+// Each side of a pore is a face, which shoots its spores to just past the center.
+fn add_pore(edit faces: Faces, pore: Pore, vigor: F64, ripeness: Ripeness) {
+  depth = vigor * ripeness.at(pore.center)
+  for index, start in pore.mouth {
+    end = pore.mouth[(index + 1) % pore.mouth.size]
+    faces.add(start, end, (pore.center - start.mix(end, 0.5)) * 1.3, depth * 0.7)
+  }
 }
 
 // A gill has a face on each side. It starts shallow, and deepens over its first few spacings.

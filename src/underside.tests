@@ -16,3 +16,8 @@ test "a cap with no room for gills is refused" {
     spacing: 50,
   }) fails NothingGrew {}
 }
+
+test "fine pores keep clear of a very wide stem" {
+  cap = Cap.new(Description { size: 100, roughness: 0, stem_width: 97.0007 })
+  expect not Underside.grow(cap, Habit { has_pores: true, spacing: 0.3 }).faces.is_empty()
+}
