@@ -73,8 +73,9 @@ fn add_gill(edit faces: Faces, gill: Gill, spacing: F64, vigor: F64, ripeness: R
     Gaps { before, after } = gill.gaps[index - 1]
     gaps = Gaps { before: eased(gaps.before, before, lag), after: eased(gaps.after, after, lag) }
 
-    // Spores are shot to just past the middle of each gap, and a narrow gap lets fewer out.
-    throw = (end - start).perpendicular() * (spacing * 0.56 / stretch)
+    // Spores are shot to just past the middle of each gap, and a narrow gap lets fewer out. They
+    // go along the ring, since shots that were square to the gill would leave a notch at each bend.
+    throw = start.perpendicular() * (spacing * 0.56 / start.length())
     faces.add(start, end, throw * gaps.after, depth * gaps.after.sqrt())
     faces.add(start, end, -throw * gaps.before, depth * gaps.before.sqrt())
   }
