@@ -94,7 +94,10 @@ fn Grower.swerve(self, index: Size) -> Int {
   Gaps { before, after } = @gaps_beside(index)
   place = place_at(@radius(), @front.tips[index].angle)
   slope = 0.2 * (after - before) + 0.12 * @sway.at(place) + 0.05 * @wobble.at(place)
-  @angle_of(slope * @step)
+
+  // The lean is measured on the next ring. Beside a thin stem, it would be a wide angle on this
+  // one.
+  @angle_of(slope * @step * @radius() / (@radius() + @step))
 }
 
 fn Grower.fill_gaps(edit self, kind: Kind) {

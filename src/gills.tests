@@ -130,3 +130,14 @@ test "a gill knows which side its wider gap is on" {
     }
   }
 }
+
+// Here a step is several times the first ring's radius, so a small lean could be a wide angle.
+test "gills head outward even from a thin stem on a huge cap" {
+  description = Description { size: 400, outline: :custom([100, 3, 100, 3]), stem_width: 0.5 }
+  for gill in grow(Cap.new(description), each(1.0, 1.4, 1.8), 100, each(0..8)) {
+    for index in 1..gill.path.size {
+      start = gill.path[index - 1]
+      expect (gill.path[index] - start).normalize_or_zero().dot(start) > 0.85 * start.length()
+    }
+  }
+}
