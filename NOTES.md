@@ -12,3 +12,14 @@
 4. A longer night keeps every spore of a shorter one in the same place.
 5. The gills or pores fill the cap that I described, and stay inside it.
 6. The diagram shows the underside that made the print, and the same description always gives the same pictures.
+
+## Other rules
+- A gap is measured along the ring around the stem. A gill puts up with one that's 5% to 45% over the spacing, so that new gills don't all start together.
+- For pores, the spacing is the least distance between their centers, and `--forking` has no effect.
+- Gills don't fork within three spacings of the stem's center, or into a gap that needs more than one new gill. Shorter gills start there, even with `--forking 100`.
+- The stem's center has to be inside the rim, but its side may stick out.
+- Hours are rounded to whole minutes, and the cap sheds at a steady rate. Zero hours leave bare paper.
+- `--pixels` and the draft don't change the underside. A larger picture has more and finer spores, so "the same place" compares two nights whose other options are the same.
+- A draft lengthens the sheet downwind. Spores that blow past its edge are lost.
+- Existing pictures are replaced, the diagram first. If the print can't be saved, the new diagram stays.
+- It exits with 2 for a bad option, a stem outside the cap, a cap on which nothing has room to grow, or one file named for both pictures. It exits with 1 if a picture can't be saved.
