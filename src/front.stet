@@ -63,6 +63,11 @@ pub fn Front.admit(edit self, index: Size, tip: Tip) -> Bool {
     }
   }
 
+  // Nor between the last gill and the first, one turn later.
+  claim if result and old @tips.size > 0 and tip.angle > (old @tips)[old @tips.size - 1].angle {
+    @exceeds_spacing((old @tips)[0].angle + turn - (old @tips)[old @tips.size - 1].angle)
+  }
+
   spec slot = min(index + 1, old @tips.size)
   claim @tips == if result { (old @tips)[..slot] + [tip] + (old @tips)[slot..] } else { old @tips }
   claim @radius == old @radius and @spacing == old @spacing
