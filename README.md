@@ -40,4 +40,4 @@ A print takes a second or two. The time grows with the hours and with the pictur
 - **A longer night.** Each pixel counts just the spores that land on it in the time given, so it has at least as many after a longer night. Turning hours into minutes, and counts into colors, is only tested.
 
 ## What's only tested
-Gills and pores fill the cap and stay inside it. Pores keep their spacing. Nothing lands under the stem. Spores drift the way that the draft blows, the two pictures have the same frame, and the same options give the same pictures.
+Gills and pores fill the cap and stay inside it. Pores keep their spacing. Nothing lands under the stem. Spores drift the way that the draft blows, the diagram shows what grew, in the same frame as the print, and the same options give the same pictures.
