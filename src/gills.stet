@@ -12,6 +12,8 @@ pub type Kind = full | short | fork
 // The path has a point on each ring that the gill reached, and `gaps` has an item for each segment.
 pub data Gill { kind: Kind, path: List<Point>, gaps: List<Gaps> = [] }
 
+fn Gill.end(self) -> Point { @path[@path.size - 1] }
+
 // The gaps on a gill's counterclockwise and clockwise sides, as shares of the spacing.
 pub data Gaps { before: F64, after: F64 }
 
@@ -66,13 +68,16 @@ fn Grower.angle_of(self, length: F64) -> Int { floor(length / (tau * @radius()) 
 
 fn place_at(radius: F64, angle: Int) -> Point { heading(F64(angle) / F64(turn)) * radius }
 
-// Extends each gill to the next ring, or ends it if that's past the rim.
+// Extends each gill to the next ring, or ends it if it would cross the rim on the way.
 fn Grower.advance(edit self, next_radius: Int) {
   swerves = List.filled_by(@front.tips.size, index => @swerve(index))
   @front.advance(next_radius, swerves)
 
   radius = @radius()
-  @front.retain(tip => @cap.rim.contains(place_at(radius, tip.angle)))
+  @front.retain(tip => {
+    @cap.rim.contains_path([@shoots[tip.gill].gill.end(), place_at(radius, tip.angle)])
+  })
+
   for index, tip in @front.tips {
     gaps = @gaps_beside(index)
     edit gill = @shoots[tip.gill].gill
@@ -155,9 +160,9 @@ fn Grower.fork(edit self, index: Size) -> Bool {
     ((index + 1) % @front.tips.size, gap.end - 1)
   }
 
-  parent = @shoots[@front.tips[side].gill].gill.path
-  if parent.size < 2 or not @has_room((gap.start + gap.end) / 2) { return false }
-  @start_gill(index, angle, Gill { kind: :fork, path: [parent[parent.size - 1]] })
+  parent = @shoots[@front.tips[side].gill].gill
+  if parent.path.size < 2 or not @has_room((gap.start + gap.end) / 2) { return false }
+  @start_gill(index, angle, Gill { kind: :fork, path: [parent.end()] })
 }
 
 // Whether there's cap on both sides of a place on the ring, and some ahead of it to grow into.

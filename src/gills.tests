@@ -2,7 +2,8 @@
 import ./cap { Description, StemPosition }
 import ./outline { Shape }
 import ./plane { bearing, point }
-import ./specimens { Specimen }
+import ./ruler { Grid, lines_along, lines_around }
+import ./specimens { Specimen, notched_cap }
 
 fn side(start: Point, end: Point, place: Point) -> F64 { (end - start).cross(place - start) }
 
@@ -40,11 +41,21 @@ test "gills never cross" (specimen: Specimen) {
   }
 }
 
-test "gills stay between the stem and the rim" (specimen: Specimen) {
-  cap = specimen.cap()
-  for gill in grown(specimen) {
+fn expect_inside(cap: Cap, gills: [Gill]) {
+  rim = Grid.of(lines_around(cap.rim.corners), cap.reach() / 50.0)
+  for gill in gills {
     expect gill.path.all(place => place.length() > cap.stem_radius and cap.rim.contains(place))
+    expect lines_along(gill.path).filter(line => rim.is_crossed_by(line)) == []
   }
+}
+
+test "gills stay between the stem and the rim" (specimen: Specimen) {
+  expect_inside(specimen.cap(), grown(specimen))
+}
+
+test "a gill doesn't jump a notch in the rim" {
+  cap = notched_cap()
+  expect_inside(cap, grow(cap, 1.2, each(0, 100), 1))
 }
 
 // The length of the arc through `place` between the nearest of `others` on each side of it.

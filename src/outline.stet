@@ -1,7 +1,7 @@
 // The shape of a cap's rim, which is given by its radii at equal angles, clockwise from the top.
 import math { tau }
 import random
-import ./plane { Bounds, Point, bearing, floor, heading, point }
+import ./plane { Bounds, Point, bearing, floor, heading, lines_meet, point }
 
 // Only the proportions matter, so the radii can be in any unit.
 pub type Radius = F64 where 0.1 <= it <= 1000.0
@@ -83,12 +83,47 @@ pub fn Rim.moved(self, by: Point) -> Rim {
 
 pub fn Rim.contains(self, place: Point) -> Bool { @inset(place) > 0.0 }
 
-// Returns how far a place is from the edge that's straight out from the hub. It's negative outside.
-pub fn Rim.inset(self, place: Point) -> F64 {
+// Whether all of a path is inside. Its points may be when it isn't, if it passes over a notch.
+pub fn Rim.contains_path(self, path: [Point]) -> Bool {
+  var sector_before = 0
+  for index, place in path {
+    sector = @sector_at(place)
+    if not (@inset_in(sector, place) > 0.0) { return false }
+    if index > 0 and @has_notch_between(path[index - 1], sector_before, place, sector) {
+      return false
+    }
+
+    sector_before = sector
+  }
+
+  true
+}
+
+// Whether the line between two places inside the rim meets the edge of a sector that it passes.
+fn Rim.has_notch_between(self, a: Point, a_sector: Int, b: Point, b_sector: Int) -> Bool {
+  if a_sector == b_sector { return false }
+
   count = @corners.size
-  sector = floor(bearing(place - @hub) * F64(count)).floor_mod(count)
+  is_clockwise = (a - @hub).cross(b - @hub) > 0.0
+  (first, last) = if is_clockwise { (a_sector, b_sector) } else { (b_sector, a_sector) }
+  for sector in first..=first + (last - first).floor_mod(count) {
+    if lines_meet(a, b, @corners[sector % count], @corners[(sector + 1) % count]) { return true }
+  }
+
+  false
+}
+
+// Returns how far a place is from the edge that's straight out from the hub. It's negative outside.
+pub fn Rim.inset(self, place: Point) -> F64 { @inset_in(@sector_at(place), place) }
+
+// A sector is the triangle between the hub, the corner with the same index, and the next one.
+fn Rim.sector_at(self, place: Point) -> Int {
+  floor(bearing(place - @hub) * F64(@corners.size)).floor_mod(@corners.size)
+}
+
+fn Rim.inset_in(self, sector: Int, place: Point) -> F64 {
   start = @corners[sector]
-  edge = @corners[(sector + 1) % count] - start
+  edge = @corners[(sector + 1) % @corners.size] - start
   edge.cross(place - start) / edge.length()
 }
 

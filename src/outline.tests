@@ -1,3 +1,5 @@
+import ./ruler { Line, lines_around }
+
 test "an outline is a name or a list of radii" {
   expect Outline.read("fan") == :named(:fan)
   expect Outline.read("40, 35.5,42") == :custom([40, 35.5, 42])
@@ -46,4 +48,29 @@ test "a rim contains just what its polygon does" (outline: Outline, seed: Int) {
     place = point(rng.float() - 0.5, rng.float() - 0.5) * 80
     expect rim.contains(place) == is_inside_polygon(rim.corners, place)
   }
+}
+
+test "a rim contains just the lines that its polygon does" (outline: Outline, seed: Int) {
+  rim = Rim.new(outline, 60, 1, seed).moved(point(3, -7))
+  edges = lines_around(rim.corners)
+  var rng = random.new(seed)
+  for _ in 0..50 {
+    ends =
+      List.filled_by(2, _ => rim.hub.mix(rim.corners[rng.below(edges.size)], 1.1 * rng.float()))
+    line = Line { start: ends[0], end: ends[1] }
+    expect rim.contains_path(ends)
+      == (is_inside_polygon(rim.corners, line.start) and not edges.any(edge => line.crosses(edge)))
+  }
+}
+
+test "a path can run along a spoke or through the hub, but not over a notch" {
+  rim = Rim.new(:named(:kidney), 80, 0, 1)
+  for corner in rim.corners {
+    expect rim.contains_path([-0.3, 0.2, 0.99, 0.0].map(share => rim.hub.mix(corner, share)))
+  }
+
+  left = rim.hub.mix(rim.corners[450], 0.99)
+  right = rim.hub.mix(rim.corners[270], 0.99)
+  expect rim.contains_path([left, rim.hub, right])
+  expect not rim.contains_path([rim.hub, left, right]) and not rim.contains_path([right, left])
 }

@@ -17,6 +17,16 @@ pub fn floor(x: F64) -> Int { x.floor().to_int() else panic("a measurement isn't
 
 pub fn micrometers(millimeters: F64) -> Int { floor(millimeters * 1000.0 + 0.5) }
 
+// Whether the line from a to b meets the one from c to d. A point that's on a line counts as left
+// of it, so a line can't slip between two others where they join.
+pub fn lines_meet(a: Point, b: Point, c: Point, d: Point) -> Bool {
+  is_right_of(a, b, c) != is_right_of(a, b, d) and is_right_of(c, d, a) != is_right_of(c, d, b)
+}
+
+fn is_right_of(start: Point, end: Point, place: Point) -> Bool {
+  (end - start).cross(place - start) > 0.0
+}
+
 pub data Bounds { low: Point, high: Point }
 
 pub fn Bounds.around(points: [Point]) -> Bounds {

@@ -21,7 +21,8 @@ pub fn grow(cap: Cap, spacing: Spacing, seed: Int) -> List<Pore> {
     fit(
       center,
       open_mouth(layout, center),
-      corner => corner.length() > inner_radius and cap.rim.contains(corner),
+      mouth => mouth.all(corner => corner.length() > inner_radius)
+        and cap.rim.contains_path(mouth + [mouth[0]]),
     )
   })
 }
@@ -121,10 +122,10 @@ fn cut(polygon: [Point], toward: Point, limit: F64) -> List<Point> {
 
 // Shrinks a pore that's beside the stem or the rim until it fits. It closes if even a small one
 // won't.
-fn fit(center: Point, mouth: [Point], has_room: fn(Point) -> Bool) -> Pore? {
+fn fit(center: Point, mouth: [Point], has_room: fn([Point]) -> Bool) -> Pore? {
   for scale in [1.0, 0.85, 0.7, 0.55, 0.4] {
     shrunk = mouth.map(corner => center.mix(corner, scale))
-    if shrunk.all(corner => has_room(corner)) { return Pore { center, mouth: shrunk } }
+    if has_room(shrunk) { return Pore { center, mouth: shrunk } }
   }
 
   none

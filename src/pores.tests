@@ -1,6 +1,7 @@
 import ./cap { Description }
 import ./outline { Shape }
-import ./specimens { Specimen }
+import ./ruler { Grid, lines_around }
+import ./specimens { Specimen, notched_cap }
 
 test "pores are more than the spacing apart, and never run together" (specimen: Specimen) {
   pores = grow(specimen.cap(), specimen.spacing(), specimen.seed)
@@ -19,12 +20,23 @@ fn keeps_to_its_side(pore: Pore, other: Pore) -> Bool {
   pore.mouth.all(corner => (corner - pore.center).length() < (corner - other.center).length())
 }
 
-test "pores stay between the stem and the rim" (specimen: Specimen) {
-  cap = specimen.cap()
-  for pore in grow(cap, specimen.spacing(), specimen.seed) {
+fn expect_inside(cap: Cap, pores: [Pore]) {
+  rim = Grid.of(lines_around(cap.rim.corners), cap.reach() / 50.0)
+  for pore in pores {
     expect pore.mouth.size >= 3
     expect pore.mouth.all(corner => corner.length() > cap.stem_radius and cap.rim.contains(corner))
+    expect lines_around(pore.mouth).filter(line => rim.is_crossed_by(line)) == []
   }
+}
+
+test "pores stay between the stem and the rim" (specimen: Specimen) {
+  cap = specimen.cap()
+  expect_inside(cap, grow(cap, specimen.spacing(), specimen.seed))
+}
+
+test "a pore doesn't straddle a notch in the rim" {
+  cap = notched_cap()
+  expect_inside(cap, grow(cap, each(1.2, 5.0), 1))
 }
 
 test "pores fill the cap" {

@@ -1,6 +1,6 @@
 // Generated caps for the tests. They have any shape, but are coarse enough to grow quickly.
 import ./cap { Cap, CapSize, Description, Percent, StemPosition }
-import ./outline { Outline, Rim }
+import ./outline { Outline, Radius, Rim }
 import ./underside { Habit }
 
 pub data Specimen {
@@ -35,4 +35,11 @@ pub fn Specimen.spacing(self) -> F64 { (@size / F64(@gills_across)).clamp(0.3, 5
 
 pub fn Specimen.habit(self) -> Habit {
   Habit { has_pores: @has_pores, spacing: @spacing(), forking: @forking, seed: @seed }
+}
+
+// The stem is in one lobe, so gills head across the narrow clefts toward the others.
+pub fn notched_cap() -> Cap {
+  radii = List.filled_by(90, index => if index % 15 == 7 { Radius(1) } else { Radius(40) })
+  description = Description { outline: :custom(radii), stem: StemPosition { right: 0, up: 25 } }
+  Cap.new(description) catch _ { panic("the stem is in the top lobe") }
 }

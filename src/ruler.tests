@@ -1,0 +1,64 @@
+// Plain geometry, for measuring what grew. It shares no code with the growers, and knows nothing of
+// their rings, angles or sectors.
+import ./plane { Point, floor, point }
+
+pub data Line { start: Point, end: Point }
+
+pub fn lines_along(path: [Point]) -> List<Line> {
+  List.filled_by(path.size - 1, index => Line { start: path[index], end: path[index + 1] })
+}
+
+pub fn lines_around(corners: [Point]) -> List<Line> { lines_along(corners + [corners[0]]) }
+
+// Positive on one side of the line, and negative on the other.
+pub fn Line.side(self, place: Point) -> F64 { (@end - @start).cross(place - @start) }
+
+// Lines that only share an end don't cross.
+pub fn Line.crosses(self, other: Line) -> Bool {
+  @side(other.start) * @side(other.end) < 0.0 and other.side(@start) * other.side(@end) < 0.0
+}
+
+test "lines cross only where each passes through the other" {
+  line = Line { start: point(0, 0), end: point(2, 2) }
+  expect line.crosses(Line { start: point(0, 2), end: point(2, 0) })
+  expect not line.crosses(Line { start: each(point(0, 0), point(1.5, 0.5)), end: point(2, 0) })
+  expect not line.crosses(Line { start: point(0, 6), end: point(6, 0) })
+}
+
+// Files lines under the squares that they may pass through, so that a million can be compared.
+pub type Grid { square_size: F64, lines: List<Line> = [], squares: Map<Int, List<Size>> = Map() }
+
+pub fn Grid.of(lines: [Line], square_size: F64) -> Grid {
+  var grid = Grid { square_size, lines }
+  for index, line in lines {
+    for square in grid.squares_under(line) { grid.squares.get_or_insert(square, []).push(index) }
+  }
+
+  grid
+}
+
+fn Grid.squares_under(self, line: Line) -> List<Int> {
+  low = line.start.min(line.end) / @square_size
+  high = line.start.max(line.end) / @square_size
+  var squares = List<Int>()
+  for row in floor(low.y)..=floor(high.y) {
+    for column in floor(low.x)..=floor(high.x) { squares.push(row * 1_000_000 + column) }
+  }
+
+  squares
+}
+
+pub fn Grid.is_crossed_by(self, line: Line) -> Bool {
+  @squares_under(line).any(square => {
+    @squares.get(square) is some(near) and near.any(index => line.crosses(@lines[index]))
+  })
+}
+
+test "a grid finds just the crossings that a full search does" (ends: List<(i8, i8, i8, i8)>) {
+  lines =
+    ends.map(((a, b, c, d)) => Line { start: point(F64(a), F64(b)), end: point(F64(c), F64(d)) })
+  grid = Grid.of(lines, 9)
+  for line in lines {
+    expect grid.is_crossed_by(line) == lines.any(other => line.crosses(other))
+  }
+}
