@@ -113,4 +113,15 @@ fn Front.swerved(self, index: Size, swerve: Int) -> Tip {
 }
 
 // Ends the gills that can't go on.
-pub fn Front.retain(edit self, goes_on: fn(Tip) -> Bool) { @tips.retain(goes_on) }
+pub fn Front.retain(edit self, goes_on: fn(Tip) -> Bool) {
+  claim @tips == (old @tips).filter(goes_on)
+  claim @radius == old @radius and @spacing == old @spacing
+
+  // No gill is started or moved here, where nothing would check its gap or its lane.
+  claim every tip in @tips { (old @tips).has(tip) }
+
+  // Nor is one cut short that could have gone on.
+  claim every tip in old @tips { @tips.has(tip) == goes_on(tip) }
+
+  @tips.retain(goes_on)
+}

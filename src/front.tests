@@ -35,3 +35,13 @@ test "tips that head for each other stop short" {
   front.advance(10_100, [-1000, -3, 1000])
   expect front.angles() == [-4, 7, turn - 6]
 }
+
+test "a gill that ends leaves its gaps to its neighbors" {
+  var front = front_with(20_000, 10_000, [0, turn / 4, turn / 2])
+  tip = Tip { gill: 3, angle: turn / 8 }
+  expect not front.admit(0, tip)
+
+  front.retain(kept => kept.gill != 1)
+  expect front.tips == [Tip { gill: 0, angle: 0 }, Tip { gill: 2, angle: turn / 2 }]
+  expect front.admit(0, tip)
+}
