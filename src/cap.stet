@@ -1,6 +1,7 @@
 // A cap, as its rim and its stem. From here on, (0, 0) is the center of the stem.
 import ./outline { Outline, Rim }
 import ./plane { Bounds, point }
+import ./stem { Stem }
 
 // These are in millimeters, and take in the smallest and largest caps that are usually printed.
 pub type CapSize = F64 where 5.0 <= it <= 400.0, "must be from 5 to 400"
@@ -53,6 +54,8 @@ pub fn Cap.new(description: Description) -> Cap {
   stem_width: F64 = description.stem_width else size * 0.15
   Cap { rim: rim.moved(-stem), stem_radius: stem_width / 2.0 }
 }
+
+pub fn Cap.stem(self) -> Stem { Stem.new(@stem_radius) }
 
 // Nothing grows within this of the stem's center. It leaves room for rounding to micrometers.
 pub fn Cap.bare_radius(self) -> F64 { @stem_radius + 0.05 }

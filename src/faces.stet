@@ -1,40 +1,29 @@
 // The surfaces that spores fall from, seen from above as short lines. Every spore comes from
-// `Faces.release`. Places are whole numbers here, so that no rounding can put one in the stem.
-import ./front { Micrometers }
-import ./plane { Point, floor, micrometers, point }
-
-type Coordinate = Int where -1_000_000 <= it <= 1_000_000  // in micrometers
-type Spot { x: Coordinate, y: Coordinate }
-
-fn Spot.of(place: Point) -> Spot { Spot { x: micrometers(place.x), y: micrometers(place.y) } }
-fn Spot.dot(self, other: Spot) -> Int { @x * other.x + @y * other.y }
+// `Faces.release`.
+import ./plane { Point, point }
+import ./stem { Spot, Stem }
 
 // `throw` is the farthest that the face shoots a spore into the gap beside it.
 type Face { start: Spot, end: Spot, throw: Point }
 
-// Both ends are outside the stem, and close enough together that the line between them is too.
-fn Face.clears(self, stem_radius: Micrometers) -> Bool {
-  limit = stem_radius * stem_radius
-  @start.dot(@start) > limit and @end.dot(@end) > limit and @start.dot(@end) > limit
-}
-
 pub type Faces {
-  pub readonly stem_radius: Micrometers,
+  pub readonly stem: Stem,
   faces: List<Face> = [],
   running_areas: List<F64> = [],  // For each face, its area and that of all before it.
 }
-  claim every face in @faces { face.clears(@stem_radius) }
+  claim every face in @faces { @stem.misses_spots(face.start, face.end) }
 
-pub fn Faces.new(stem_radius: F64) -> Faces { Faces { stem_radius: -floor(-stem_radius * 1000.0) } }
+pub fn Faces.new(stem: Stem) -> Faces { Faces { stem } }
 
 // Adds a face. `depth` is how freely it sheds, where 1 is a full, ripe gill.
 pub fn Faces.add(edit self, start: Point, end: Point, throw: Point, depth: F64) {
   require depth > 0.0
+  proved require @stem.misses_line(start, end)
 
-  face = Face { start: Spot.of(start), end: Spot.of(end), throw }
-  if not face.clears(@stem_radius) { panic("nothing grows in the stem") }
+  claim never panics
+
   @running_areas.push(@area() + (end - start).length() * depth)
-  @faces.push(face)
+  @faces.push(Face { start: Spot.of(start) else never, end: Spot.of(end) else never, throw })
 }
 
 pub fn Faces.is_empty(self) -> Bool { @faces.is_empty() }
@@ -54,15 +43,36 @@ pub fn Faces.release(self, share: F64, along: Thousandths) -> Release {
   require not @is_empty()
 
   // No spore is released from the stem.
-  spec stem = @stem_radius * 1000
-  claim result.x * result.x + result.y * result.y > stem * stem
+  spec radius = @stem.radius * 1000
+  claim result.x * result.x + result.y * result.y > radius * radius
 
   // The last face takes whatever the others don't.
   area = share * @area()
   face = @faces[@running_areas[..@faces.size - 1].partition_point(before => before <= area)]
+  proof line_misses_stem(@stem, face.start, face.end, along)
   Release {
     x: face.start.x * (1000 - along) + face.end.x * along,
     y: face.start.y * (1000 - along) + face.end.y * along,
     throw: face.throw,
   }
+}
+
+// A place's squared distance from the center is a weighted sum of the three products that
+// `misses_spots` tests.
+proof fn line_misses_stem(stem: Stem, start: Spot, end: Spot, along: Thousandths) {
+  require stem.misses_spots(start, end)
+
+  spec rest = 1000 - along
+  spec x = start.x * rest + end.x * along
+  spec y = start.y * rest + end.y * along
+  spec limit = stem.radius * stem.radius
+  claim x * x + y * y > limit * 1_000_000
+
+  prove x * x + y * y - (limit + 1) * 1_000_000
+    == rest * rest * (start.dot(start) - limit - 1)
+      + 2 * rest * along * (start.dot(end) - limit - 1)
+      + along * along * (end.dot(end) - limit - 1)
+  prove rest * rest * (start.dot(start) - limit - 1) >= 0
+  prove 2 * rest * along * (start.dot(end) - limit - 1) >= 0
+  prove along * along * (end.dot(end) - limit - 1) >= 0
 }

@@ -1,16 +1,8 @@
 test "a face sheds in proportion to its length and depth" {
-  var faces = Faces.new(1)
+  var faces = Faces.new(Stem.new(1))
   faces.add(point(2, 0), point(4, 0), point(0, 1), 0.5)
   faces.add(point(0, 2), point(0, 5), point(1, 0), 1.0)
   expect faces.area() == 4.0
   expect faces.release(each(0.0, 0.24), 250).place() == point(2.5, 0)
   expect faces.release(each(0.26, 1.0), 1000) == Release { x: 0, y: 5_000_000, throw: point(1, 0) }
 }
-
-test "a face doesn't clear a stem that it starts in or passes through" {
-  (start, end) =
-    each((point(0.5, 0), point(3, 0)), (point(3, 0), point(1, 0)), (point(-3, 0.5), point(3, 0.5)))
-  expect not Face { start: Spot.of(start), end: Spot.of(end), throw: point(0, 0) }.clears(1000)
-}
-
-expect Faces.new(1.0001).stem_radius == 1001

@@ -5,6 +5,7 @@ import ./cap { Cap, Percent, Spacing }
 import ./front { Front, Gap, Tip, turn }
 import ./noise { Noise }
 import ./plane { Point, floor, heading, micrometers }
+import ./stem { Stem }
 
 // A full gill starts at the stem, a short one in the open, and a fork on the side of another gill.
 pub type Kind = full | short | fork
@@ -19,11 +20,14 @@ pub data Gaps { before: F64, after: F64 }
 
 // `forking` is the chance that a widening gap is filled by a fork and not by a short gill.
 pub fn grow(cap: Cap, spacing: Spacing, forking: Percent, seed: Int) -> List<Gill> {
+  claim every gill in result { cap.stem().misses_path(gill.path) }
+
   reach = cap.reach()
   step = micrometers((reach / 200.0).clamp(0.05, spacing))
   var rng = random.stream(seed, 1)
   var grower = Grower {
     cap,
+    stem: cap.stem(),
     spacing,
     fork_chance: F64(forking) / 100.0,
     step: F64(step) / 1000.0,
@@ -49,6 +53,7 @@ type Shoot { gill: Gill, tolerance: F64, settled_at: F64 }
 
 type Grower {
   cap: Cap,
+  stem: Stem,
   spacing: F64,
   fork_chance: F64,
   step: F64,      // between rings
@@ -58,6 +63,15 @@ type Grower {
   front: Front,
   shoots: List<Shoot> = [],  // A tip's `gill` is an index into these.
 }
+  claim every shoot in @shoots {
+    shoot.gill.path.size > 0 and @stem.misses_path(shoot.gill.path)
+  }
+
+  // Each tip has a gill of its own, so no gill is drawn back and forth between two tips.
+  claim every tip in @front.tips { tip.gill < @shoots.size }
+  claim every i in 0..@front.tips.size {
+    every j in i + 1..@front.tips.size { @front.tips[i].gill != @front.tips[j].gill }
+  }
 
 fn Grower.radius(self) -> F64 { F64(@front.radius) / 1000.0 }
 
@@ -68,17 +82,26 @@ fn Grower.angle_of(self, length: F64) -> Int { floor(length / (tau * @radius()) 
 
 fn place_at(radius: F64, angle: Int) -> Point { heading(F64(angle) / F64(turn)) * radius }
 
-// Extends each gill to the next ring, or ends it if it would cross the rim on the way.
+// Extends each gill to the next ring, or ends it if it would cross the rim or the stem on the way.
 fn Grower.advance(edit self, next_radius: Int) {
   swerves = List.filled_by(@front.tips.size, index => @swerve(index))
   @front.advance(next_radius, swerves)
 
   radius = @radius()
   @front.retain(tip => {
-    @cap.rim.contains_path([@shoots[tip.gill].gill.end(), place_at(radius, tip.angle)])
+    from = @shoots[tip.gill].gill.end()
+    to = place_at(radius, tip.angle)
+    @stem.misses_line(from, to) and @cap.rim.contains_path([from, to])
   })
 
   for index, tip in @front.tips {
+    invariant every later in index..@front.tips.size {
+      @stem.misses_line(
+        @shoots[@front.tips[later].gill].gill.end(),
+        place_at(radius, @front.tips[later].angle),
+      )
+    }
+
     gaps = @gaps_beside(index)
     edit gill = @shoots[tip.gill].gill
     gill.path.push(place_at(radius, tip.angle))
@@ -173,14 +196,12 @@ fn Grower.has_room(self, angle: Int) -> Bool {
 }
 
 fn Grower.start_gill(edit self, index: Size, angle: Int, take gill: Gill) -> Bool {
+  require gill.path.size == 1
+
+  radius = @radius()
   if not @front.admit(index, Tip { gill: @shoots.size, angle }) { return false }
 
-  settled_at = if gill.kind == :fork {
-    @radius() + min(@spacing * 3.0, @radius() * 0.4)
-  } else {
-    0.0
-  }
-
+  settled_at = if gill.kind == :fork { radius + min(@spacing * 3.0, radius * 0.4) } else { 0.0 }
   @shoots.push(Shoot { gill, tolerance: @spacing * (1.05 + 0.4 * @rng.float()), settled_at })
   true
 }

@@ -46,6 +46,11 @@ fn expect_inside(cap: Cap, gills: [Gill]) {
   for gill in gills {
     expect gill.path.all(place => place.length() > cap.stem_radius and cap.rim.contains(place))
     expect lines_along(gill.path).filter(line => rim.is_crossed_by(line)) == []
+    expect lines_along(gill.path).all(line => line.distance_to(point(0, 0)) > cap.stem_radius)
+
+    // Only the rim stops a gill, so it ends within a step of it. A step leans by under 25 degrees.
+    step = gill.path[1].length() - gill.path[0].length()
+    expect rim.has_line_within(step * 1.1, gill.end())
   }
 }
 

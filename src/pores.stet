@@ -3,7 +3,9 @@
 import math { tau }
 import random
 import ./cap { Cap, Spacing }
+import ./outline { Rim }
 import ./plane { Bounds, Point, floor, heading, point }
+import ./stem { Stem }
 
 // The mouth is a convex polygon around the center.
 pub data Pore { center: Point, mouth: List<Point> }
@@ -13,18 +15,14 @@ const wall = 0.16           // between two mouths
 const widest_radius = 0.75  // of a mouth that meets no others
 
 pub fn grow(cap: Cap, spacing: Spacing, seed: Int) -> List<Pore> {
-  // A face's ends have to be farther from the stem the longer it is (see `Face.clears`), and a
-  // mouth's side is at most twice its radius.
+  claim every pore in result { cap.stem().misses_sides(pore.mouth) }
+
+  // A line's ends have to be farther from the stem the longer it is (see `Stem.misses_spots`), and
+  // a mouth's side is at most twice its radius.
   inner_radius = cap.bare_radius().hypot(spacing * widest_radius * 1.5)
+  room = Room { rim: cap.rim, stem: cap.stem(), inner_radius }
   layout = lay_out(cap, inner_radius + spacing * 0.3, spacing, seed)
-  layout.centers.filter_map(center => {
-    fit(
-      center,
-      open_mouth(layout, center),
-      mouth => mouth.all(corner => corner.length() > inner_radius)
-        and cap.rim.contains_path(mouth + [mouth[0]]),
-    )
-  })
+  layout.centers.filter_map(center => room.fit(center, open_mouth(layout, center)))
 }
 
 // The pores' centers, with a grid to find the nearby ones. A cell is too small to hold two.
@@ -120,13 +118,27 @@ fn cut(polygon: [Point], toward: Point, limit: F64) -> List<Point> {
   kept
 }
 
+// The part of the cap that's open to pores.
+type Room { rim: read Rim, stem: Stem, inner_radius: F64 }
+
 // Shrinks a pore that's beside the stem or the rim until it fits. It closes if even a small one
 // won't.
-fn fit(center: Point, mouth: [Point], has_room: fn([Point]) -> Bool) -> Pore? {
+fn Room.fit(self, center: Point, mouth: [Point]) -> Pore? {
+  claim if result is some(pore) { @stem.misses_sides(pore.mouth) }
+
   for scale in [1.0, 0.85, 0.7, 0.55, 0.4] {
     shrunk = mouth.map(corner => center.mix(corner, scale))
-    if has_room(shrunk) { return Pore { center, mouth: shrunk } }
+    if @holds(shrunk) { return Pore { center, mouth: shrunk } }
   }
 
   none
+}
+
+fn Room.holds(self, mouth: [Point]) -> Bool {
+  for index, corner in mouth {
+    next = mouth[(index + 1) % mouth.size]
+    if corner.length() <= @inner_radius or not @stem.misses_line(corner, next) { return false }
+  }
+
+  @rim.contains_path(mouth + [mouth[0]])
 }

@@ -26,6 +26,7 @@ fn expect_inside(cap: Cap, pores: [Pore]) {
     expect pore.mouth.size >= 3
     expect pore.mouth.all(corner => corner.length() > cap.stem_radius and cap.rim.contains(corner))
     expect lines_around(pore.mouth).filter(line => rim.is_crossed_by(line)) == []
+    expect lines_around(pore.mouth).all(line => line.distance_to(point(0, 0)) > cap.stem_radius)
   }
 }
 

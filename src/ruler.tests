@@ -25,6 +25,18 @@ test "lines cross only where each passes through the other" {
   expect not line.crosses(Line { start: point(0, 6), end: point(6, 0) })
 }
 
+pub fn Line.distance_to(self, place: Point) -> F64 {
+  run = @end - @start
+  along = (place - @start).dot(run)
+  nearest = if along <= 0.0 { @start } else { @start.mix(@end, min(along / run.dot(run), 1.0)) }
+  (place - nearest).length()
+}
+
+test "the distance to a line is to its nearest point" {
+  line = Line { start: point(0, 0), end: point(10, 0) }
+  expect line.distance_to(each(point(-3, 4), point(5, -5), point(14, 3))) == 5.0
+}
+
 // Files lines under the squares that they may pass through, so that a million can be compared.
 pub type Grid { square_size: F64, lines: List<Line> = [], squares: Map<Int, List<Size>> = Map() }
 
@@ -54,11 +66,21 @@ pub fn Grid.is_crossed_by(self, line: Line) -> Bool {
   })
 }
 
-test "a grid finds just the crossings that a full search does" (ends: List<(i8, i8, i8, i8)>) {
+pub fn Grid.has_line_within(self, distance: F64, place: Point) -> Bool {
+  corner = point(distance, distance)
+  @squares_under(Line { start: place - corner, end: place + corner }).any(square => {
+    @squares.get(square) is some(near)
+      and near.any(index => @lines[index].distance_to(place) <= distance)
+  })
+}
+
+test "a grid finds just the lines that a full search does" (ends: List<(i8, i8, i8, i8)>) {
   lines =
     ends.map(((a, b, c, d)) => Line { start: point(F64(a), F64(b)), end: point(F64(c), F64(d)) })
   grid = Grid.of(lines, 9)
   for line in lines {
     expect grid.is_crossed_by(line) == lines.any(other => line.crosses(other))
+    place = line.start + line.end
+    expect grid.has_line_within(12, place) == lines.any(other => other.distance_to(place) <= 12.0)
   }
 }

@@ -23,6 +23,8 @@ pub type Underside {
   pub readonly growth: Growth,
   pub readonly faces: Faces,
 }
+  // The stem that no spore is released from is all of this cap's stem.
+  claim F64(@faces.stem.radius) >= @cap.stem_radius * 1000.0
 
 pub fn Underside.grow(take cap: Cap, habit: Habit) -> Underside {
   Habit { spacing, forking, seed, .. } = habit
@@ -34,7 +36,7 @@ pub fn Underside.grow(take cap: Cap, habit: Habit) -> Underside {
 
   var rng = random.stream(seed, 2)
   ripeness = Ripeness.new(cap, edit rng)
-  var faces = Faces.new(cap.stem_radius)
+  var faces = Faces.new(cap.stem())
   match growth {
     :gills(all) => for gill in all {
       add_gill(edit faces, gill, spacing, random_vigor(edit rng), ripeness)
@@ -51,6 +53,8 @@ fn random_vigor(edit rng: random.Rng) -> F64 { 0.45 + 0.75 * rng.float() }
 
 // Each side of a pore is a face, which shoots its spores to just past the center.
 fn add_pore(edit faces: Faces, pore: Pore, vigor: F64, ripeness: Ripeness) {
+  proved require faces.stem.misses_sides(pore.mouth)
+
   depth = vigor * ripeness.at(pore.center)
   for index, start in pore.mouth {
     end = pore.mouth[(index + 1) % pore.mouth.size]
@@ -60,6 +64,8 @@ fn add_pore(edit faces: Faces, pore: Pore, vigor: F64, ripeness: Ripeness) {
 
 // A gill has a face on each side. It starts shallow, and deepens over its first few spacings.
 fn add_gill(edit faces: Faces, gill: Gill, spacing: F64, vigor: F64, ripeness: Ripeness) {
+  proved require faces.stem.misses_path(gill.path)
+
   var length = 0.0, gaps = gill.gaps[0]
   for index in 1..gill.path.size {
     start = gill.path[index - 1]
