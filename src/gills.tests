@@ -2,43 +2,25 @@
 import ./cap { Description, StemPosition }
 import ./outline { Shape }
 import ./plane { bearing, point }
-import ./ruler { Grid, lines_along, lines_around }
-import ./specimens { Specimen, notched_cap }
-
-fn side(start: Point, end: Point, place: Point) -> F64 { (end - start).cross(place - start) }
-
-fn segments_cross(a: Point, b: Point, c: Point, d: Point) -> Bool {
-  side(a, b, c) * side(a, b, d) < 0.0 and side(c, d, a) * side(c, d, b) < 0.0
-}
-
-expect segments_cross(point(0, 0), point(2, 2), point(0, 2), point(2, 0))
-expect not segments_cross(point(0, 0), point(2, 2), point(0, 0), point(2, 0))
-
-// Groups the gills' segments by the distance from the stem at which they start, in micrometers.
-fn segments_by_ring(gills: [Gill]) -> Map<Int, List<(Point, Point)>> {
-  var rings = Map<Int, List<(Point, Point)>>()
-  for gill in gills {
-    for index in 1..gill.path.size {
-      start = gill.path[index - 1]
-      rings.get_or_insert(micrometers(start.length()), []).push((start, gill.path[index]))
-    }
-  }
-
-  rings
-}
+import ./ruler { Grid, Line, lines_along, lines_around }
+import ./specimens { Across, Specimen, largest, notched_cap }
+import ./underside { Habit }
 
 fn grown(specimen: Specimen) -> List<Gill> {
   grow(specimen.cap(), specimen.spacing(), specimen.forking, specimen.seed)
 }
 
-test "gills never cross" (specimen: Specimen) {
-  for _, segments in segments_by_ring(grown(specimen)) {
-    for index, (a, b) in segments {
-      // A segment only moves outward, so it can only meet those that start on its own ring.
-      expect (b - a).dot(a) > 0.0
-      expect not segments[..index].any(((c, d)) => segments_cross(a, b, c, d))
-    }
+fn expect_no_crossing(gills: [Gill], spacing: F64) {
+  lines = gills.flat_map(gill => lines_along(gill.path))
+  grid = Grid.of(lines, spacing)
+  for line in lines {
+    expect (line.end - line.start).dot(line.start) > 0.0
+    expect not grid.is_crossed_by(line)
   }
+}
+
+test "gills never cross" (specimen: Specimen) {
+  expect_no_crossing(grown(specimen), specimen.spacing())
 }
 
 fn expect_inside(cap: Cap, gills: [Gill]) {
@@ -63,29 +45,63 @@ test "a gill doesn't jump a notch in the rim" {
   expect_inside(cap, grow(cap, 1.2, each(0, 100), 1))
 }
 
-// The length of the arc through `place` between the nearest of `others` on each side of it.
-fn gap_around(place: Point, others: [Point]) -> F64 {
-  clockwise = others.map(other => (bearing(other) - bearing(place)).floor_mod(1.0))
-  turns = (clockwise.min() else 0.0) + 1.0 - (clockwise.max() else 0.0)
-  turns * tau * place.length()
+// Where a gill meets a ring, and where it goes from there.
+type Passing { place: Point, bearing: F64, next: Point? }
+
+// The length of the arc that a gill starts in, between the nearest of `others` on each side.
+fn gap_entered(gill: Gill, others: [Passing]) -> F64 {
+  start = gill.path[0]
+  ring = tau * start.length()
+  if gill.kind != :fork { return turns_around(bearing(start), others) * ring }
+
+  // A fork starts on its parent, so look just to the side of it that the fork grows on.
+  parent = others.first_where(other => other.place == start) else panic("a fork has a parent")
+  before = turns_around(parent.bearing - 1e-10, others) * ring
+  after = turns_around(parent.bearing + 1e-10, others) * ring
+  end = parent.next else return max(before, after)
+  is_clockwise = Line { start, end }.side(gill.path[1]) > 0.0
+  if is_clockwise { after } else { before }
+}
+
+fn turns_around(turns: F64, others: [Passing]) -> F64 {
+  clockwise = others.map(other => (other.bearing - turns).floor_mod(1.0))
+  (clockwise.min() else 0.0) + 1.0 - (clockwise.max() else 0.0)
+}
+
+fn expect_spacing_kept(gills: [Gill], spacing: F64) {
+  var older = Map<Int, List<Passing>>()  // by the ring's radius
+  for gill in gills {
+    expect gap_entered(gill, older.get(micrometers(gill.path[0].length())) else []) > spacing
+    for index, place in gill.path {
+      passing = Passing { place, bearing: bearing(place), next: gill.path.get(index + 1) }
+      older.get_or_insert(micrometers(place.length()), []).push(passing)
+    }
+  }
 }
 
 test "a gill starts only where the gap between older ones exceeds the spacing" (
   specimen: Specimen,
 ) {
-  var older = Map<Int, List<Point>>()
-  for gill in grown(specimen) {
-    start = gill.path[0]
-    others = older.get(micrometers(start.length())) else []
+  expect_spacing_kept(grown(specimen), specimen.spacing())
+}
 
-    // A fork starts on its parent, so look just to each side of that.
-    nudge = if gill.kind == :fork { 1e-7 } else { 0.0 }
-    places = [-nudge, nudge].map(turns => heading(bearing(start) + turns) * start.length())
-    expect places.any(place => gap_around(place, others) > specimen.spacing())
-    for place in gill.path {
-      older.get_or_insert(micrometers(place.length()), []).push(place)
-    }
-  }
+fn expect_rules_kept(cap: Cap, habit: Habit) {
+  gills = grow(cap, habit.spacing, habit.forking, habit.seed)
+  expect_no_crossing(gills, habit.spacing)
+  expect_spacing_kept(gills, habit.spacing)
+  expect_inside(cap, gills)
+}
+
+test "gills keep every rule on a finely spaced cap" (specimen: Specimen, across: Across) {
+  set_time_limit(120s)
+  (cap, habit) = specimen.refined(across)
+  expect_rules_kept(cap, habit)
+}
+
+test "gills keep every rule on the largest cap" {
+  set_time_limit(120s)
+  (cap, habit) = largest()
+  expect_rules_kept(cap, habit)
 }
 
 test "gills fill the cap, even the lobes that the stem can't see" {
@@ -141,7 +157,7 @@ test "a gill knows which side its wider gap is on" {
       gills.first_where(other => other.path[1..].has(start)) else panic("a fork has a parent")
     next = (parent.path.find(start) else panic("it was just found")) + 1
     if parent.path.get(next) is some(sibling) {
-      is_clockwise = side(point(0, 0), sibling, gill.path[1]) > 0.0
+      is_clockwise = sibling.cross(gill.path[1]) > 0.0
       expect is_clockwise == (gill.gaps[0].after > gill.gaps[0].before)
     }
   }

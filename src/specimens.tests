@@ -1,4 +1,5 @@
-// Generated caps for the tests. They have any shape, but are coarse enough to grow quickly.
+// Generated caps for the tests. They have any shape, and are coarse enough to grow quickly unless
+// they're `refined`.
 import ./cap { Cap, CapSize, Description, Percent, StemPosition }
 import ./outline { Outline, Radius, Rim }
 import ./underside { Habit }
@@ -35,6 +36,28 @@ pub fn Specimen.spacing(self) -> F64 { (@size / F64(@gills_across)).clamp(0.3, 5
 
 pub fn Specimen.habit(self) -> Habit {
   Habit { has_pores: @has_pores, spacing: @spacing(), forking: @forking, seed: @seed }
+}
+
+// How many spacings a cap is across. The default cap is 67, and the limits allow 1,333.
+pub type Across = Int where 21 <= it <= 1333
+
+// The same specimen, but this many spacings across. It's enlarged if the finest spacing needs that.
+pub fn Specimen.refined(self, across: Int) -> (Cap, Habit) {
+  size = max(@size, F64(across) * 0.3)
+  habit = Habit { ..@habit(), spacing: max(size / F64(across), 0.3) }
+  (Specimen { ..self, size }.cap(), habit)
+}
+
+// The most that can grow: the largest cap at the finest spacing, with a thin stem near its rim.
+pub fn largest() -> (Cap, Habit) {
+  description = Description {
+    size: 400,
+    stem: StemPosition { right: 0, up: -180 },
+    stem_width: 0.5,
+  }
+
+  cap = Cap.new(description) catch _ { panic("the stem is inside the rim") }
+  (cap, Habit { spacing: 0.3, forking: 50 })
 }
 
 // The stem is in one lobe, so gills head across the narrow clefts toward the others.
