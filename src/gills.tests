@@ -3,7 +3,7 @@ import ./cap { Description, StemPosition }
 import ./outline { Shape }
 import ./plane { bearing, point }
 import ./ruler { Grid, Line, lines_along, lines_around }
-import ./specimens { Across, Specimen, largest, notched_cap }
+import ./specimens { Across, Specimen, largest, notched_cap, open_places }
 import ./underside { Habit }
 
 fn grown(specimen: Specimen) -> List<Gill> {
@@ -85,11 +85,21 @@ test "a gill starts only where the gap between older ones exceeds the spacing" (
   expect_spacing_kept(grown(specimen), specimen.spacing())
 }
 
+fn expect_filled(cap: Cap, gills: [Gill], spacing: F64) {
+  grid = Grid.of(gills.flat_map(gill => lines_along(gill.path)), spacing * 4.0)
+  for place in open_places(cap, spacing * 2.0) { expect grid.has_line_within(spacing * 1.5, place) }
+}
+
+test "gills fill any cap" (specimen: Specimen) {
+  expect_filled(specimen.cap(), grown(specimen), specimen.spacing())
+}
+
 fn expect_rules_kept(cap: Cap, habit: Habit) {
   gills = grow(cap, habit.spacing, habit.forking, habit.seed)
   expect_no_crossing(gills, habit.spacing)
   expect_spacing_kept(gills, habit.spacing)
   expect_inside(cap, gills)
+  expect_filled(cap, gills, habit.spacing)
 }
 
 test "gills keep every rule on a finely spaced cap" (specimen: Specimen, across: Across) {

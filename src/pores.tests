@@ -1,19 +1,26 @@
 import ./cap { Description }
 import ./outline { Shape }
-import ./ruler { Grid, lines_around }
-import ./specimens { Specimen, notched_cap }
+import ./ruler { Grid, Line, lines_around }
+import ./specimens { Specimen, largest, notched_cap, open_places }
+import ./underside { Habit }
 
-test "pores are more than the spacing apart, and never run together" (specimen: Specimen) {
-  pores = grow(specimen.cap(), specimen.spacing(), specimen.seed)
+fn centers_of(pores: [Pore], spacing: F64) -> Grid {
+  Grid.of(pores.map(pore => Line { start: pore.center, end: pore.center }), spacing * 3.0)
+}
+
+fn expect_apart(pores: [Pore], spacing: F64) {
+  centers = centers_of(pores, spacing)
   for index, pore in pores {
-    for other in pores[..index] {
-      distance = (pore.center - other.center).length()
-      expect distance > specimen.spacing()
-      if distance < specimen.spacing() * 3.0 {
-        expect keeps_to_its_side(pore, other) and keeps_to_its_side(other, pore)
-      }
+    for near in centers.lines_within(spacing * 3.0, pore.center) {
+      if near == index { continue }
+      expect (pore.center - pores[near].center).length() > spacing
+      expect keeps_to_its_side(pore, pores[near])
     }
   }
+}
+
+test "pores are more than the spacing apart, and never run together" (specimen: Specimen) {
+  expect_apart(grow(specimen.cap(), specimen.spacing(), specimen.seed), specimen.spacing())
 }
 
 fn keeps_to_its_side(pore: Pore, other: Pore) -> Bool {
@@ -38,6 +45,32 @@ test "pores stay between the stem and the rim" (specimen: Specimen) {
 test "a pore doesn't straddle a notch in the rim" {
   cap = notched_cap()
   expect_inside(cap, grow(cap, each(1.2, 5.0), 1))
+}
+
+fn expect_rules_kept(cap: Cap, habit: Habit) {
+  pores = grow(cap, habit.spacing, habit.seed)
+  expect_apart(pores, habit.spacing)
+  expect_inside(cap, pores)
+
+  centers = centers_of(pores, habit.spacing)
+  for place in open_places(cap, habit.spacing * 2.0) {
+    expect centers.has_line_within(habit.spacing * 1.5, place)
+  }
+}
+
+// Pores are slower to grow than gills, so the largest cap has a test of its own.
+type Across = Int where 8 <= it <= 150
+
+test "pores keep every rule on a finely spaced cap" (specimen: Specimen, across: Across) {
+  set_time_limit(120s)
+  (cap, habit) = specimen.refined(across)
+  expect_rules_kept(cap, habit)
+}
+
+test "pores keep every rule on the largest cap" {
+  set_time_limit(5m)
+  (cap, habit) = largest()
+  expect_rules_kept(cap, habit)
 }
 
 test "pores fill the cap" {

@@ -66,12 +66,22 @@ pub fn Grid.is_crossed_by(self, line: Line) -> Bool {
   })
 }
 
-pub fn Grid.has_line_within(self, distance: F64, place: Point) -> Bool {
+// Returns the indexes of the lines that come this close to a place. One may be listed twice.
+pub fn Grid.lines_within(self, distance: F64, place: Point) -> List<Size> {
   corner = point(distance, distance)
-  @squares_under(Line { start: place - corner, end: place + corner }).any(square => {
-    @squares.get(square) is some(near)
-      and near.any(index => @lines[index].distance_to(place) <= distance)
-  })
+  var found = List<Size>()
+  for square in @squares_under(Line { start: place - corner, end: place + corner }) {
+    near = @squares.get(square) else continue
+    for index in near {
+      if @lines[index].distance_to(place) <= distance { found.push(index) }
+    }
+  }
+
+  found
+}
+
+pub fn Grid.has_line_within(self, distance: F64, place: Point) -> Bool {
+  not @lines_within(distance, place).is_empty()
 }
 
 test "a grid finds just the lines that a full search does" (ends: List<(i8, i8, i8, i8)>) {

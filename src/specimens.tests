@@ -1,7 +1,10 @@
 // Generated caps for the tests. They have any shape, and are coarse enough to grow quickly unless
 // they're `refined`.
+import random
 import ./cap { Cap, CapSize, Description, Percent, StemPosition }
 import ./outline { Outline, Radius, Rim }
+import ./plane { Point }
+import ./ruler { Grid, lines_around }
 import ./underside { Habit }
 
 pub data Specimen {
@@ -65,4 +68,14 @@ pub fn notched_cap() -> Cap {
   radii = List.filled_by(90, index => if index % 15 == 7 { Radius(1) } else { Radius(40) })
   description = Description { outline: :custom(radii), stem: StemPosition { right: 0, up: 25 } }
   Cap.new(description) catch _ { panic("the stem is in the top lobe") }
+}
+
+// Scattered places on a cap that are farther than `margin` from its rim and its stem.
+pub fn open_places(cap: Cap, margin: F64) -> List<Point> {
+  rim = Grid.of(lines_around(cap.rim.corners), margin)
+  var rng = random.new(1)
+  places = cap.rim.corners.map(corner => cap.rim.hub.mix(corner, rng.float().sqrt()))
+  places.filter(
+    place => place.length() > cap.stem_radius + margin and not rim.has_line_within(margin, place)
+  )
 }
