@@ -1,5 +1,8 @@
 // These tests run the real main on a simulated machine.
 import server/scenarios { CommandResult, read_file, read_file_bytes, run_command }
+import ./overlay { Diagram, Overlay, Print, Tone }
+import ./plane { point }
+import ./ruler { is_inside_polygon }
 
 fn with_tool(scene: fn()) { scenarios.run(main, autostart: false, scene) }
 
@@ -57,6 +60,50 @@ test "the diagram has gills or pores, and either leaves a print" with scenarios 
     expect reds("--pores").any(red => red < 0xa0)
     svg = saved("underside.svg")
     expect svg.contains(`<g id="pores"`) and svg.count("<path") > 100 and not svg.contains("gills")
+  })
+}
+
+fn saved_print() -> Print {
+  picture = read_file_bytes("print.ppm") else panic("the print wasn't saved")
+  Print.read(picture) else panic("the print isn't a whole PPM")
+}
+
+// None of these looks the same in a mirror, or has its stem in the middle of the sheet.
+const lopsided_caps: List<Text> = [
+  "--outline 40,55,20,30,12,44 --stem 7,5",
+  "--outline kidney --stem -12,-6 --stem-width 3 --forking 100 --seed 5",
+  "--outline fan --roughness 100 --seed -3 --draft 4 --draft-toward -110",
+]
+
+fn contrast(tones: [Tone]) -> F64 { tones.sum(tone => tone.shed) / tones.sum(tone => tone.wall) }
+
+test "spores lie where the diagram has gills or pores, on a lopsided cap" with scenarios {
+  set_time_limit(120s)
+  arguments = "{each(lopsided_caps)} {each("", "--pores")}"
+  with_tool(() => {
+    settings = "--size 50 --spacing 3 --pixels 500 --color black --paper white"
+    expect run_command("{settings} {arguments}") == CommandResult {}
+    drawn = Diagram.read(saved("underside.svg")) else panic("the diagram has no frame")
+    var both = Overlay { print: saved_print(), diagram: drawn }
+    pixel = both.pixel_size()
+    expect pixel.x.is_near(pixel.y, 1e-4)
+
+    // There's no ink under the stem, and only a haze away from what grew.
+    expect both.share_of_ink(place => place.length() < drawn.stem_radius - pixel.x) == 0.0
+    expect both.share_of_ink(place => is_inside_polygon(drawn.rim, place)) > 0.95
+    expect both.share_near_growth(1.5) > 0.85
+
+    // Everything that's drawn has shed, and left a pale line under its walls.
+    tones = both.tones(3)
+    expect tones.size > 30 and tones.all(tone => tone.shed > 0.0)
+    expect tones.count(tone => tone.shed > tone.wall) * 100 > tones.size * 95
+    expect contrast(tones) > 3.0
+
+    // The pictures fit worse if one is slid over the other by two pixels.
+    for slide in [point(2, 0), point(-2, 0), point(0, 2), point(0, -2)] {
+      both.diagram.corner = drawn.corner + slide * pixel.x
+      expect contrast(both.tones(3)) < contrast(tones)
+    }
   })
 }
 

@@ -1,4 +1,4 @@
-import ./ruler { Line, lines_around }
+import ./ruler { Line, is_inside_polygon, lines_around }
 
 test "an outline is a name or a list of radii" {
   expect Outline.read("fan") == :named(:fan)
@@ -25,20 +25,6 @@ test "radii go clockwise from the top" {
 test "any rim has the chosen size, and is centered" (outline: Outline, seed: Int) {
   bounds = Bounds.around(Rim.new(outline, 60, 1, seed).corners)
   expect bounds.longer_side().is_near(60, 1e-6) and bounds.middle().length() < 1e-6
-}
-
-// The textbook test: a place is inside if a ray from it crosses the polygon an odd number of times.
-fn is_inside_polygon(corners: [Point], place: Point) -> Bool {
-  var is_inside = false
-  for index, a in corners {
-    b = corners[(index + 1) % corners.size]
-    if (a.y > place.y) != (b.y > place.y)
-        and place.x < a.x + (b.x - a.x) * (place.y - a.y) / (b.y - a.y) {
-      is_inside = not is_inside
-    }
-  }
-
-  is_inside
 }
 
 test "a rim contains just what its polygon does" (outline: Outline, seed: Int) {

@@ -37,6 +37,20 @@ test "the distance to a line is to its nearest point" {
   expect line.distance_to(each(point(-3, 4), point(5, -5), point(14, 3))) == 5.0
 }
 
+// The textbook test: a place is inside if a ray from it crosses the polygon an odd number of times.
+pub fn is_inside_polygon(corners: [Point], place: Point) -> Bool {
+  var is_inside = false
+  for index, a in corners {
+    b = corners[(index + 1) % corners.size]
+    if (a.y > place.y) != (b.y > place.y)
+        and place.x < a.x + (b.x - a.x) * (place.y - a.y) / (b.y - a.y) {
+      is_inside = not is_inside
+    }
+  }
+
+  is_inside
+}
+
 // Files lines under the squares that they may pass through, so that a million can be compared.
 pub type Grid { square_size: F64, lines: List<Line> = [], squares: Map<Int, List<Size>> = Map() }
 
