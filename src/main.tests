@@ -3,6 +3,7 @@ import server/scenarios { CommandResult, read_file, read_file_bytes, run_command
 import ./overlay { Diagram, Overlay, Print, Tone }
 import ./plane { point }
 import ./ruler { is_inside_polygon }
+import ./specimens { Specimen }
 
 fn with_tool(scene: fn()) { scenarios.run(main, autostart: false, scene) }
 
@@ -66,6 +67,65 @@ test "the diagram has gills or pores, and either leaves a print" with scenarios 
 fn saved_print() -> Print {
   picture = read_file_bytes("print.ppm") else panic("the print wasn't saved")
   Print.read(picture) else panic("the print isn't a whole PPM")
+}
+
+data Ink { red: u8, green: u8, blue: u8 }
+
+fn Ink.channels(self) -> [Int; 3] { [@red, @green, @blue] }
+fn Ink.css(self) -> Text { "#" + @channels().map(channel => channel.hex(2)).join("") }
+
+// Saves a print after each of these nights, which get longer, and returns how many differed from
+// the one before. Every channel of every pixel has to move from the paper toward the spores.
+fn count_deepenings(arguments: Str, spores: Ink, paper: Ink, nights: [F64]) -> Int {
+  command = "{arguments} --color {spores.css()} --paper {paper.css()}"
+  expect run_command("{command} --hours 0") == CommandResult {}
+  first_diagram = saved("underside.svg")
+  var before = saved_print(), deepenings = 0
+  for index, channel in before.channels { expect channel == paper.channels()[index % 3] }
+
+  for hours in nights {
+    expect run_command("{command} --hours {hours}") == CommandResult {}
+    after = saved_print()
+    expect saved("underside.svg") == first_diagram
+    expect after.columns == before.columns and after.rows == before.rows
+    for index, now in after.channels {
+      (was, goal) = (Int(before.channels[index]), spores.channels()[index % 3])
+      expect min(was, goal) <= now <= max(was, goal)
+    }
+
+    if after != before { deepenings += 1 }
+    before = after
+  }
+
+  deepenings
+}
+
+test "a longer night deepens the print in any draft, up to three days" with scenarios {
+  set_time_limit(120s)
+  growth = each("--forking 60", "--pores")
+  air = each("--draft 0", "--draft 20 --draft-toward 200", "--draft 100")
+  with_tool(() => {
+    arguments = "--outline kidney --size 30 --stem 8,2 --pixels 80 {growth} {air}"
+    spores = Ink { red: 255, green: 10, blue: 200 }
+    paper = Ink { red: 0, green: 240, blue: 90 }
+    nights = [0.02, 0.5, 0.52, 11.99, 12.02, 24, 48, 71.9, 72]
+    expect count_deepenings(arguments, spores, paper, nights) == nights.size
+  })
+}
+
+test "a longer night keeps the saved print of any cap, in any colors" (
+  specimen: Specimen,
+  breeze: Draft,
+  spores: Ink,
+  paper: Ink,
+  nights: [Hours; 2],
+) with scenarios {
+  _ = Underside.grow(specimen.cap(), specimen.habit()) catch underside.NothingGrew(_) { return }
+  air = "--draft {breeze.strength} --draft-toward {breeze.toward}"
+  with_tool(() => {
+    in_order = [min(nights[0], nights[1]), max(nights[0], nights[1])]
+    _ = count_deepenings("{specimen.arguments()} {air} --pixels 50", spores, paper, in_order)
+  })
 }
 
 // None of these looks the same in a mirror, or has its stem in the middle of the sheet.

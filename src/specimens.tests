@@ -20,15 +20,21 @@ pub data Specimen {
   seed: Int,
 }
 
-pub fn Specimen.cap(self) -> Cap {
+fn Specimen.stem(self) -> StemPosition {
   rim = Rim.new(@outline, @size, F64(@roughness) / 100.0, @seed)
   stem = rim.hub.mix(rim.corners[Int(@stem_corner) % rim.corners.size], F64(@stem_offset) / 100.1)
+  StemPosition { right: stem.x, up: -stem.y }
+}
+
+fn Specimen.stem_diameter(self) -> F64 { max(@size * (F64(@stem_width) / 100.0).powi(2), 0.5) }
+
+pub fn Specimen.cap(self) -> Cap {
   description = Description {
     outline: @outline,
     size: @size,
     roughness: @roughness,
-    stem: StemPosition { right: stem.x, up: -stem.y },
-    stem_width: max(@size * (F64(@stem_width) / 100.0).powi(2), 0.5),
+    stem: @stem(),
+    stem_width: @stem_diameter(),
     seed: @seed,
   }
 
@@ -39,6 +45,13 @@ pub fn Specimen.spacing(self) -> F64 { (@size / F64(@gills_across)).clamp(0.3, 5
 
 pub fn Specimen.habit(self) -> Habit {
   Habit { has_pores: @has_pores, spacing: @spacing(), forking: @forking, seed: @seed }
+}
+
+// The command line that grows this specimen.
+pub fn Specimen.arguments(self) -> Text {
+  growth: Text = if @has_pores { "--pores" } else { "--forking {@forking}" }
+  "--outline {@outline} --size {@size} --roughness {@roughness} --seed {@seed} "
+    + "--stem {@stem()} --stem-width {@stem_diameter()} --spacing {@spacing()} {growth}"
 }
 
 // How many spacings a cap is across. The default cap is 67, and the limits allow 1,333.
