@@ -7,7 +7,6 @@ import ./diagram
 import ./draft { Degrees, Draft }
 import ./night { Hours, Night }
 import ./outline { Outline }
-import ./plane { floor }
 import ./print { Opaque }
 import ./sheet { Pixels, Sheet }
 import ./underside { Habit, Underside }
@@ -77,10 +76,11 @@ fn run(options: Options) {
   io.save_or_print(diagram_path, add => add(diagram.draw(grown, paper)))
   if io.is_same_file(print_path, diagram_path) { fail SameFile {} }
 
-  counts = Night.new(grown, breeze, paper, options.seed).deposit(floor(options.hours * 60.0 + 0.5))
+  fall = Night.new(grown, breeze, paper, options.seed)
   spore_color: Color = options.color else print.rust_brown
   paper_color: Color = options.paper else print.paper_for(spore_color)
-  io.save_or_print(print_path, add => add(print.develop(paper, counts, spore_color, paper_color)))
+  picture = print.after(fall, options.hours, spore_color, paper_color)
+  io.save_or_print(print_path, add => add(picture))
 }
 
 const no_room: LogLine = "nothing has room to grow: try a smaller --stem-width or --spacing"

@@ -9,6 +9,32 @@ import ./underside { Underside }
 pub type Hours = F64 where 0.0 <= it <= 72.0, "must be from 0 to 72"
 pub type Minutes = Int where 0 <= it <= 72 * 60
 
+pub fn minutes_in(hours: Hours) -> Minutes {
+  // It's the nearest whole minute.
+  claim (F64(result) - hours * 60.0).abs() <= 0.500001
+
+  floor(hours * 60.0 + 0.5)
+}
+
+pub proof fn more_hours_are_no_fewer_minutes(shorter: Hours, longer: Hours) {
+  require shorter <= longer
+
+  claim minutes_in(shorter) <= minutes_in(longer)
+
+  prove shorter * 60.0 <= longer * 60.0
+  prove shorter * 60.0 + 0.5 <= longer * 60.0 + 0.5
+
+  floor_keeps_order(shorter * 60.0 + 0.5, longer * 60.0 + 0.5)
+}
+
+proof fn floor_keeps_order(low: F64, high: F64) {
+  require 0.0 <= low <= high <= 1e6
+
+  claim floor(low) <= floor(high)
+
+  prove low.floor() <= high.floor()
+}
+
 // The spores that a pixel under full, ripe gills gets in an hour.
 const spores_per_pixel_hour = 1.2
 

@@ -2,6 +2,12 @@ import ./cap { Cap, Description }
 import ./specimens { Specimen }
 import ./underside { Habit, NothingGrew }
 
+test minutes_in {
+  0.008 => 0
+  0.009 => 1
+  72    => 4320
+}
+
 test "a longer night only adds spores" (specimen: Specimen, draft: Draft, first: u8, more: u8) {
   underside = Underside.grow(specimen.cap(), specimen.habit()) catch NothingGrew(_) { return }
   night = Night.new(underside, draft, Sheet.under(underside.cap, draft, 50), specimen.seed)

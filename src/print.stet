@@ -1,5 +1,8 @@
 // Develops the fallen spores into a PPM picture.
 import colors { Color }
+import ./night {
+  Hours, Night, longer_night_keeps_every_spore, minutes_in, more_hours_are_no_fewer_minutes,
+}
 import ./sheet { Sheet }
 
 pub type Opaque = Color where it.alpha() == 255, "can't be transparent"
@@ -17,8 +20,15 @@ pub fn paper_for(spores: Color) -> Color {
 // fitted to the print, so that a short night looks faint and a spore never fades in a longer one.
 const spore_cover = 0.17
 
+// The share of the paper that shows under each number of spores. After this many, it's too little
+// to change a color.
+const most_spores_seen = 40
+
+const paper_showing =
+  List.filled_by(most_spores_seen + 1, count => (1.0 - spore_cover).pow(F64(count)))
+
 fn shade(count: u32, spores: Color, paper: Color) -> [u8; 3] {
-  showing = (1.0 - spore_cover).pow(F64(count))
+  showing = paper_showing[min(count, most_spores_seen)]
   [
     blend(spores.red(), paper.red(), showing),
     blend(spores.green(), paper.green(), showing),
@@ -30,12 +40,134 @@ fn blend(over: u8, under: u8, showing: F64) -> u8 {
   u8((F64(over) + (F64(under) - F64(over)) * showing).round().to_int_clamped(0, 255))
 }
 
+fn header(sheet: Sheet) -> Text { "P6\n{sheet.columns} {sheet.rows}\n255\n" }
+
 // `counts` has the number of spores on each pixel of the sheet.
-pub fn develop(sheet: Sheet, counts: [u32], spores: Color, paper: Color) -> List<u8> {
+fn develop(sheet: Sheet, counts: [u32], spores: Color, paper: Color) -> List<u8> {
   require counts.size == sheet.columns * sheet.rows
 
-  var picture = concat(["P6\n{sheet.columns} {sheet.rows}\n255\n"])
+  // A pixel's color depends on its own spores, and on no others.
+  spec start = header(sheet).size
+  claim result.size == start + counts.size * 3 and result[..start] == header(sheet).bytes
+  claim every i in start..result.size {
+    result[i] == shade(counts[(i - start) / 3], spores, paper)[(i - start) % 3]
+  }
+
+  var picture = header(sheet).into_bytes()
   picture.reserve(counts.size * 3)
-  for count in counts { picture.extend(shade(count, spores, paper)) }
+  for done, count in counts {
+    invariant picture.size == start + done * 3 and picture[..start] == header(sheet).bytes
+    invariant every i in start..picture.size {
+      picture[i] == shade(counts[(i - start) / 3], spores, paper)[(i - start) % 3]
+    }
+
+    picture.extend(shade(count, spores, paper))
+  }
+
   picture
+}
+
+// The picture that's left when the cap has rested for this long.
+pub fn after(night: Night, hours: Hours, spores: Color, paper: Color) -> List<u8> {
+  develop(night.sheet, night.deposit(minutes_in(hours)), spores, paper)
+}
+
+// A longer night has the same frame, and no pixel's red, green or blue fades back toward the paper.
+pub proof fn longer_night_never_fades(
+  night: Night,
+  shorter: Hours,
+  longer: Hours,
+  spores: Color,
+  paper: Color,
+) {
+  require shorter <= longer
+
+  spec start = header(night.sheet).size
+  claim if after(night, shorter, spores, paper) returns early
+      and after(night, longer, spores, paper) returns late {
+    early.size == late.size and early[..start] == late[..start] and every i in start..early.size {
+      is_between(early[i], late[i], channel_of(spores, (i - start) % 3))
+    }
+  }
+
+  more_hours_are_no_fewer_minutes(shorter, longer)
+  longer_night_keeps_every_spore(night, minutes_in(shorter), minutes_in(longer))
+  prove every fewer: u32, more: u32, channel: Channel {
+    if fewer <= more {
+      is_between(
+        shade(fewer, spores, paper)[channel],
+        shade(more, spores, paper)[channel],
+        channel_of(spores, channel),
+      )
+    }
+  } by {
+    more_spores_never_fade(fewer, more, spores, paper, channel)
+  }
+}
+
+type Channel = Int where 0 <= it <= 2
+
+spec fn channel_of(color: Color, channel: Channel) -> Int {
+  [color.red(), color.green(), color.blue()][channel]
+}
+
+spec fn is_between(first: Int, middle: Int, last: Int) -> Bool {
+  first <= middle <= last or first >= middle >= last
+}
+
+proof fn more_spores_never_fade(
+  fewer: u32,
+  more: u32,
+  spores: Color,
+  paper: Color,
+  channel: Channel,
+) {
+  require fewer <= more
+
+  claim is_between(
+    shade(fewer, spores, paper)[channel],
+    shade(more, spores, paper)[channel],
+    channel_of(spores, channel),
+  )
+
+  spec before = paper_showing[min(fewer, most_spores_seen)]
+  spec now = paper_showing[min(more, most_spores_seen)]
+  if min(fewer, most_spores_seen) < min(more, most_spores_seen) {
+    less_paper_never_fades(spores.red(), paper.red(), before, now)
+    less_paper_never_fades(spores.green(), paper.green(), before, now)
+    less_paper_never_fades(spores.blue(), paper.blue(), before, now)
+  }
+}
+
+// The shares in `paper_showing` are too far apart for rounding to reverse them.
+proof fn less_paper_never_fades(over: u8, under: u8, before: F64, now: F64) {
+  require 0.0 <= now <= 1.0, 0.0 <= before <= 1.0, now + 1e-6 <= before
+
+  claim is_between(blend(over, under, before), blend(over, under, now), over)
+
+  spec was = F64(over) + (F64(under) - F64(over)) * before
+  spec becomes = F64(over) + (F64(under) - F64(over)) * now
+  if under > over {
+    prove F64(under) - F64(over) >= 0.5
+    prove was >= becomes
+    prove was.round() >= becomes.round()
+    rounding_keeps_order(becomes, was)
+    prove blend(over, under, now) >= over
+  } else if under < over {
+    prove F64(under) - F64(over) <= -0.5
+    prove was <= becomes
+    prove was.round() <= becomes.round()
+    rounding_keeps_order(was, becomes)
+    prove blend(over, under, now) <= over
+  } else {
+    prove blend(over, under, now) == over
+  }
+}
+
+proof fn rounding_keeps_order(low: F64, high: F64) {
+  require -1000.0 <= low <= high <= 1000.0
+
+  claim low.round().to_int_clamped(0, 255) <= high.round().to_int_clamped(0, 255)
+
+  prove low.round() <= high.round()
 }

@@ -15,5 +15,10 @@ test "another spore never takes a pixel back toward the paper" (count: u8, spore
   expect (after - spores).abs() <= (before - spores).abs()
 }
 
+test "the table of shares is long enough to hide any paper" {
+  expect blend(0, 255, paper_showing[most_spores_seen]) == 0
+  expect blend(255, 0, paper_showing[most_spores_seen]) == 255
+}
+
 expect paper_for(rust_brown) == cream
 expect paper_for(colors.rgb(255, 255, 240)) == charcoal
