@@ -57,8 +57,6 @@ pub fn Faces.release(self, share: F64, along: Thousandths) -> Release {
   }
 }
 
-// A place's squared distance from the center is a weighted sum of the three products that
-// `misses_spots` tests.
 proof fn line_misses_stem(stem: Stem, start: Spot, end: Spot, along: Thousandths) {
   require stem.misses_spots(start, end)
 
@@ -68,11 +66,15 @@ proof fn line_misses_stem(stem: Stem, start: Spot, end: Spot, along: Thousandths
   spec limit = stem.radius * stem.radius
   claim x * x + y * y > limit * 1_000_000
 
+  // A place's squared distance from the center is a weighted sum of the three products that
+  // `misses_spots` tests.
   prove x * x + y * y - (limit + 1) * 1_000_000
     == rest * rest * (start.dot(start) - limit - 1)
       + 2 * rest * along * (start.dot(end) - limit - 1)
       + along * along * (end.dot(end) - limit - 1)
+
+  // None of its terms is negative.
   prove rest * rest * (start.dot(start) - limit - 1) >= 0
-  prove 2 * rest * along * (start.dot(end) - limit - 1) >= 0
-  prove along * along * (end.dot(end) - limit - 1) >= 0
+    and 2 * rest * along * (start.dot(end) - limit - 1) >= 0
+    and along * along * (end.dot(end) - limit - 1) >= 0
 }

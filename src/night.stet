@@ -31,8 +31,6 @@ proof fn floor_keeps_order(low: F64, high: F64) {
   require 0.0 <= low <= high <= 1e6
 
   claim floor(low) <= floor(high)
-
-  prove low.floor() <= high.floor()
 }
 
 // The spores that a pixel under full, ripe gills gets in an hour.

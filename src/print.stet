@@ -1,4 +1,6 @@
 // Develops the fallen spores into a PPM picture.
+part proofs/print
+
 import colors { Color }
 import ./night {
   Hours, Night, longer_night_keeps_every_spore, minutes_in, more_hours_are_no_fewer_minutes,
@@ -55,14 +57,7 @@ fn develop(sheet: Sheet, counts: [u32], spores: Color, paper: Color) -> List<u8>
 
   var picture = header(sheet).into_bytes()
   picture.reserve(counts.size * 3)
-  for done, count in counts {
-    invariant picture.size == start + done * 3 and picture[..start] == header(sheet).bytes
-    invariant every i in start..picture.size {
-      picture[i] == shade(counts[(i - start) / 3], spores, paper)[(i - start) % 3]
-    }
-
-    picture.extend(shade(count, spores, paper))
-  }
+  for count in counts { picture.extend(shade(count, spores, paper)) }
 
   picture
 }
@@ -113,61 +108,4 @@ spec fn channel_of(color: Color, channel: Channel) -> Int {
 
 spec fn is_between(first: Int, middle: Int, last: Int) -> Bool {
   first <= middle <= last or first >= middle >= last
-}
-
-proof fn more_spores_never_fade(
-  fewer: u32,
-  more: u32,
-  spores: Color,
-  paper: Color,
-  channel: Channel,
-) {
-  require fewer <= more
-
-  claim is_between(
-    shade(fewer, spores, paper)[channel],
-    shade(more, spores, paper)[channel],
-    channel_of(spores, channel),
-  )
-
-  spec before = paper_showing[min(fewer, most_spores_seen)]
-  spec now = paper_showing[min(more, most_spores_seen)]
-  if min(fewer, most_spores_seen) < min(more, most_spores_seen) {
-    less_paper_never_fades(spores.red(), paper.red(), before, now)
-    less_paper_never_fades(spores.green(), paper.green(), before, now)
-    less_paper_never_fades(spores.blue(), paper.blue(), before, now)
-  }
-}
-
-// The shares in `paper_showing` are too far apart for rounding to reverse them.
-proof fn less_paper_never_fades(over: u8, under: u8, before: F64, now: F64) {
-  require 0.0 <= now <= 1.0, 0.0 <= before <= 1.0, now + 1e-6 <= before
-
-  claim is_between(blend(over, under, before), blend(over, under, now), over)
-
-  spec was = F64(over) + (F64(under) - F64(over)) * before
-  spec becomes = F64(over) + (F64(under) - F64(over)) * now
-  if under > over {
-    prove F64(under) - F64(over) >= 0.5
-    prove was >= becomes
-    prove was.round() >= becomes.round()
-    rounding_keeps_order(becomes, was)
-    prove blend(over, under, now) >= over
-  } else if under < over {
-    prove F64(under) - F64(over) <= -0.5
-    prove was <= becomes
-    prove was.round() <= becomes.round()
-    rounding_keeps_order(was, becomes)
-    prove blend(over, under, now) <= over
-  } else {
-    prove blend(over, under, now) == over
-  }
-}
-
-proof fn rounding_keeps_order(low: F64, high: F64) {
-  require -1000.0 <= low <= high <= 1000.0
-
-  claim low.round().to_int_clamped(0, 255) <= high.round().to_int_clamped(0, 255)
-
-  prove low.round() <= high.round()
 }
