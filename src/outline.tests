@@ -36,7 +36,7 @@ test "a rim contains just what its polygon does" (outline: Outline, seed: Int) {
   }
 }
 
-test "a rim contains just the lines that its polygon does" (outline: Outline, seed: Int) {
+fn expect_same_lines_as_polygon(outline: Outline, seed: Int) {
   rim = Rim.new(outline, 60, 1, seed).moved(point(3, -7))
   edges = lines_around(rim.corners)
   var rng = random.new(seed)
@@ -44,10 +44,18 @@ test "a rim contains just the lines that its polygon does" (outline: Outline, se
     ends =
       List.filled_by(2, _ => rim.hub.mix(rim.corners[rng.below(edges.size)], 1.1 * rng.float()))
     line = Line { start: ends[0], end: ends[1] }
+    are_ends_inside = ends.all(end => is_inside_polygon(rim.corners, end))
     expect rim.contains_path(ends)
-      == (is_inside_polygon(rim.corners, line.start) and not edges.any(edge => line.crosses(edge)))
+      == (are_ends_inside and not edges.any(edge => line.crosses(edge)))
   }
 }
+
+test "a rim contains just the lines that its polygon does" (outline: Outline, seed: Int) {
+  expect_same_lines_as_polygon(outline, seed)
+}
+
+// One of this seed's lines leaves exactly through a corner, and so crosses neither edge beside it.
+test "a line can't leave through a corner" { expect_same_lines_as_polygon(:named(:fan), -20) }
 
 test "a path can run along a spoke or through the hub, but not over a notch" {
   rim = Rim.new(:named(:kidney), 80, 0, 1)
