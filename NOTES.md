@@ -17,7 +17,7 @@
 - A gap is measured along the ring around the stem. A gill puts up with one that's 5% to 45% over the spacing, so that new gills don't all start together.
 - For pores, the spacing is the least distance between their centers, and `--forking` has no effect.
 - Gills don't fork within three spacings of the stem's center, or into a gap that needs more than one new gill. Shorter gills start there, even with `--forking 100`.
-- A gill ends at a notch in the rim, however narrow, and a shorter one starts beyond it. A pore beside one shrinks or closes.
+- A gill ends at a notch in the rim, however narrow, and shorter ones start beyond it if they have room. A pore beside one shrinks or closes.
 - The stem's center has to be inside the rim, but its side may stick out.
 - Hours are rounded to whole minutes, and the cap sheds at a steady rate. Zero hours leave bare paper.
 - `--pixels` and the draft don't change the underside. A larger picture has more and finer spores, so "the same place" compares two nights whose other options are the same.
