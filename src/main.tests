@@ -199,6 +199,14 @@ test "one picture isn't saved over the other" with scenarios {
   })
 }
 
+test "naming one new file for both pictures saves nothing" with scenarios {
+  with_tool(() => {
+    expect run_command("--pixels 50 --diagram print.ppm")
+      == refusal("--print and --diagram are the same file")
+    expect read_file_bytes("print.ppm")?.size is none
+  })
+}
+
 test "a description that makes no sense is refused, and nothing is saved" with scenarios {
   with_tool(() => {
     expect run_command("--stem 50,0") == refusal("--stem is outside the cap")
