@@ -1,5 +1,5 @@
 // These tests run the real main on a simulated machine.
-import server/scenarios { CommandResult, read_file, read_file_bytes, run_command }
+import server/scenarios { CommandResult, main_host, read_file, read_file_bytes, run_command }
 import ./overlay { Diagram, Overlay, Print, Tone }
 import ./plane { point }
 import ./ruler { is_inside_polygon }
@@ -204,6 +204,14 @@ test "naming one new file for both pictures saves nothing" with scenarios {
     expect run_command("--pixels 50 --diagram print.ppm")
       == refusal("--print and --diagram are the same file")
     expect read_file_bytes("print.ppm")?.size is none
+  })
+}
+
+test "one picture isn't saved over the other on a disk that ignores case" with scenarios {
+  with_tool(() => {
+    main_host().edit_disk(disk => { disk.ignores_case = true })
+    expect run_command("--pixels 50 --print BOTH --diagram both")
+      == refusal("--print and --diagram are the same file")
   })
 }
 
