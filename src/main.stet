@@ -1,6 +1,7 @@
 // The command line: reads the description of a cap, and saves its pictures.
 import cli
 import colors { Color }
+import file_details
 import io
 import ./cap { Cap, CapSize, Description, Percent, Spacing, StemPosition, StemWidth }
 import ./diagram
@@ -64,6 +65,18 @@ fn Options.habit(self) -> Habit {
 
 type SameFile {}
 
+// Whether two paths lead to one file, or would once it was made.
+fn is_one_file(first: Path, second: Path) -> Bool {
+  if io.stat(first) is not none or io.stat(second) is not none {
+    return io.is_same_file(first, second)
+  }
+
+  // The targets are only compared, so a link can't choose a file to write here.
+  first_target = file_details.resolve_link(first)
+  second_target = file_details.resolve_link(second)
+  io.is_within(first_target, second_target) and io.is_within(second_target, first_target)
+}
+
 fn run(options: Options) {
   grown = Underside.grow(Cap.new(options.description()), options.habit())
   breeze = Draft { strength: options.draft, toward: options.draft_toward }
@@ -71,10 +84,11 @@ fn run(options: Options) {
   print_path: Path = if options.print is some(file) { file.path() } else { "print.ppm" }
   diagram_path: Path = if options.diagram is some(file) { file.path() } else { "underside.svg" }
 
-  // Two names can only be found to be one file once it exists, so this asks again after a save.
-  if io.is_same_file(print_path, diagram_path) { fail SameFile {} }
+  if is_one_file(print_path, diagram_path) { fail SameFile {} }
   io.save_or_print(diagram_path, add => add(diagram.draw(grown, paper)))
-  if io.is_same_file(print_path, diagram_path) { fail SameFile {} }
+
+  // On a disk that ignores case, two spellings only show as one file once it exists.
+  if is_one_file(print_path, diagram_path) { fail SameFile {} }
 
   fall = Night.new(grown, breeze, paper, options.seed)
   spore_color: Color = options.color else print.rust_brown

@@ -21,6 +21,10 @@ expect_whole_svg underside.svg
 cmp print.ppm again.ppm
 cmp underside.svg again.svg
 
+# So can either picture by another descriptor, which is how a shell passes >(command).
+"$PROGRAM" --roughness 0 --print /dev/fd/3 --diagram new.svg 3>&1 | cmp - print.ppm
+"$PROGRAM" --roughness 0 --print new.ppm --diagram /dev/fd/3 3>&1 | cmp - underside.svg
+
 # A refusal leaves the earlier pictures alone.
 code=0
 "$PROGRAM" --print print.ppm --diagram ./print.ppm 2> error || code=$?
