@@ -245,3 +245,16 @@ test "a picture that can't be saved is reported" with scenarios {
     }
   })
 }
+
+fn saved_pair() -> (Print, Text) { (saved_print(), saved("underside.svg")) }
+
+const small_cap = "--size 20 --spacing 3 --hours 1"
+
+test "a print that can't be saved leaves the earlier diagram too" with scenarios {
+  with_tool(() => {
+    expect run_command("{small_cap} --pixels 50") == CommandResult {}
+    earlier = saved_pair()
+    expect run_command("{small_cap} --pixels 50 --seed 2 --print missing/a.ppm").exit_code == 1
+    expect saved_pair() == earlier
+  })
+}
