@@ -78,6 +78,9 @@ fn is_one_file(first: Path, second: Path) -> Bool {
 }
 
 fn run(options: Options) {
+  // Stopping it during the slow work can't leave a new picture beside an old one.
+  claim before io.save_or_print(_, _) { print.after returned _ and diagram.draw returned _ }
+
   grown = Underside.grow(Cap.new(options.description()), options.habit())
   breeze = Draft { strength: options.draft, toward: options.draft_toward }
   paper = Sheet.under(grown.cap, breeze, options.pixels)

@@ -258,3 +258,34 @@ test "a print that can't be saved leaves the earlier diagram too" with scenarios
     expect saved_pair() == earlier
   })
 }
+
+test "both pictures are replaced or neither is, wherever the disk fills up" with scenarios {
+  set_time_limit(120s)
+  command = "{small_cap} --pixels {each(140, 200)}"  // One print fits in a save's buffer.
+  with_tool(() => {
+    expect run_command("{command} --seed 2") == CommandResult {}
+    later = saved_pair()
+    expect run_command(command) == CommandResult {}
+    earlier = saved_pair()
+
+    needed = later.0.channels.size + later.1.size
+    for twentieths in 0..=20 {
+      main_host().edit_disk(disk => { disk.free_bytes = needed * twentieths / 20 })
+      exit_code = run_command("{command} --seed 2").exit_code
+      expect (exit_code, saved_pair()) == if exit_code == 0 { (0, later) } else { (1, earlier) }
+      if exit_code == 0 { break }
+    }
+  })
+}
+
+test "neither picture is replaced if one of them can't be" with scenarios {
+  locked = each("print.ppm", "underside.svg")
+  with_tool(() => {
+    expect run_command("{small_cap} --pixels 50") == CommandResult {}
+    earlier = saved_pair()
+    main_host().edit_disk(disk => { disk.denied = [locked] })
+    expect run_command("{small_cap} --pixels 50 --seed 2").exit_code == 1
+    main_host().edit_disk(disk => { disk.denied = [] })
+    expect saved_pair() == earlier
+  })
+}
