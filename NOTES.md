@@ -22,5 +22,6 @@
 - Hours are rounded to whole minutes, and the cap sheds at a steady rate. Zero hours leave bare paper.
 - `--pixels` and the draft don't change the underside. A larger picture has more and finer spores, so "the same place" compares two nights whose other options are the same.
 - A draft lengthens the sheet downwind. Spores that blow past its edge are lost.
-- Existing pictures are replaced, the diagram first. If the print can't be saved, the new diagram stays.
+- Existing pictures are replaced only once both new ones are written out, the diagram just before the print. Only a kill or a disk fault in that moment leaves one new and one old. A print that goes down a pipe is sent before the diagram is saved.
+- One file named for both pictures is refused before anything is saved. But on a disk that ignores case, two spellings of a new name are refused only after the diagram is saved there.
 - It exits with 2 for a bad option, a stem outside the cap, a cap on which nothing has room to grow, or one file named for both pictures. It exits with 1 if a picture can't be saved.

@@ -1,6 +1,7 @@
 // The command line: reads the description of a cap, and saves its pictures.
 import cli
 import colors { Color }
+import file_changes
 import file_details
 import io
 import ./cap { Cap, CapSize, Description, Percent, Spacing, StemPosition, StemWidth }
@@ -77,9 +78,29 @@ fn is_one_file(first: Path, second: Path) -> Bool {
   io.is_within(first_target, second_target) and io.is_within(second_target, first_target)
 }
 
+// Writes a file out in full, calls `other_save`, and only then puts the file in place. So if either
+// can't be written, neither is replaced.
+fn save_after(path: Path, contents: [u8], other_save: fn() fails io.Error | SameFile) {
+  var is_file = false
+  file_changes.save_by_writer(path, writer => {
+    is_file = true
+    writer.add(contents)
+    writer.sync()
+    other_save()
+  }) catch io.Error(failure) {
+    if is_file or failure.reason is not :invalid | :not_file { fail failure }
+
+    // What goes to a pipe or a device can't be held back, so it's sent first.
+    io.save_or_print(path, add => add(contents))
+    other_save()
+  }
+}
+
 fn run(options: Options) {
   // Stopping it during the slow work can't leave a new picture beside an old one.
   claim before io.save_or_print(_, _) { print.after returned _ and diagram.draw returned _ }
+  claim before save_after(_, _, _) { print.after returned _ and diagram.draw returned _ }
+  claim never uses files except [files.read, io.save_or_print, save_after]
 
   grown = Underside.grow(Cap.new(options.description()), options.habit())
   breeze = Draft { strength: options.draft, toward: options.draft_toward }
@@ -88,16 +109,18 @@ fn run(options: Options) {
   diagram_path: Path = if options.diagram is some(file) { file.path() } else { "underside.svg" }
 
   if is_one_file(print_path, diagram_path) { fail SameFile {} }
-  io.save_or_print(diagram_path, add => add(diagram.draw(grown, paper)))
-
-  // On a disk that ignores case, two spellings only show as one file once it exists.
-  if is_one_file(print_path, diagram_path) { fail SameFile {} }
 
   fall = Night.new(grown, breeze, paper, options.seed)
   spore_color: Color = options.color else print.rust_brown
   paper_color: Color = options.paper else print.paper_for(spore_color)
   picture = print.after(fall, options.hours, spore_color, paper_color)
-  io.save_or_print(print_path, add => add(picture))
+  drawing = diagram.draw(grown, paper)
+  save_after(print_path, picture, () => {
+    io.save_or_print(diagram_path, add => add(drawing))
+
+    // On a disk that ignores case, two spellings only show as one file once it exists.
+    if is_one_file(print_path, diagram_path) { fail SameFile {} }
+  })
 }
 
 const no_room: LogLine = "nothing has room to grow: try a smaller --stem-width or --spacing"

@@ -289,3 +289,13 @@ test "neither picture is replaced if one of them can't be" with scenarios {
     expect saved_pair() == earlier
   })
 }
+
+test "a bad name for one picture leaves the other alone" with scenarios {
+  bad_option = "{each("--print", "--diagram")} {each("missing/a", "new/", ".", "print.ppm/a")}"
+  with_tool(() => {
+    expect run_command("{small_cap} --pixels 50") == CommandResult {}
+    earlier = saved_pair()
+    expect run_command("{small_cap} --pixels 50 --seed 2 {bad_option}").exit_code == 1
+    expect saved_pair() == earlier
+  })
+}
