@@ -1,4 +1,5 @@
 import ./cap { Cap, Description }
+import ./outline { Radius }
 import ./specimens { Specimen }
 import ./underside { Habit, NothingGrew }
 
@@ -45,4 +46,18 @@ test "spores fall beside the gills, and leave a pale line under each one" {
   }
 
   expect beside > 5 * under
+}
+
+test "a split in the rim leaves no pale line across the rest of the print" {
+  // The split is on the right, and runs in to 30 mm from the middle.
+  radii = List.filled_by(180, index => if index == 45 { Radius(30) } else { Radius(40) })
+  cap = Cap.new(Description { outline: :custom(radii), roughness: 0 })
+  underside = Underside.grow(cap, Habit { spacing: 0.3 })
+  night = Night.new(underside, Draft {}, Sheet.under(cap, Draft {}, 50), 1)
+  places = List.filled_by(500_000, spore => night.landing(spore)).filter_map(place => place)
+  strips = [-1.5, 0.0, 1.5].map(y => {
+    places.count(place => 12.0 < place.x < 22.0 and (place.y - y).abs() < 0.4)
+  })
+
+  expect strips[1] * 100 > min(strips[0], strips[2]) * 80
 }
