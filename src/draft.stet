@@ -39,6 +39,11 @@ pub fn Air.new(draft: Draft, cap: Cap, seed: Int) -> Air {
   }
 }
 
+// The middle of the cap is sheltered, and the rim isn't.
+fn Air.exposure(self, place: Point) -> F64 {
+  0.2 + 0.8 * (-@cap.rim.inset(place).abs() / (@size * 0.14)).exp()
+}
+
 const flight_steps = 8
 
 // Returns where the air leaves a spore that falls through `place` at this minute of the night.
@@ -48,10 +53,7 @@ pub fn Air.carry(self, place: Point, minute: Int, edit rng: random.Rng) -> Point
   strength = @draft.share()
   course = @draft.toward / 360.0 + 0.035 * @gusts.at(point(F64(minute), 0))
   wind = heading(course)
-
-  // The middle of the cap is sheltered, and the rim isn't.
-  exposure = 0.2 + 0.8 * (-@cap.rim.inset(place).abs() / (@size * 0.14)).exp()
-  flow = exposure * (1.0 + 0.8 * @channels.at(point(wind.cross(place), 0)))
+  flow = @exposure(place) * (1.0 + 0.8 * @channels.at(point(wind.cross(place), 0)))
   if not rng.chance(0.75 * strength.sqrt() * flow) {
     return place + wind * (@size * 0.012 * strength * flow * rng.float())
   }

@@ -1,4 +1,5 @@
 import ./cap { Description }
+import ./specimens { Specimen, open_places }
 
 fn mean_drift(draft: Draft) -> Point {
   cap = Cap.new(Description {})
@@ -22,4 +23,13 @@ test "spores drift the way that the draft blows" {
 test "a stronger draft carries them farther" {
   drifts = [5, 30, 100].map(strength => mean_drift(Draft { strength }).length())
   expect 0.0 < drifts[0] < drifts[1] < drifts[2]
+}
+
+test "any cap is exposed at its rim, and sheltered far from it" (specimen: Specimen) {
+  cap = specimen.cap()
+  air = Air.new(Draft { strength: 50 }, cap, specimen.seed)
+  for corner in cap.rim.corners { expect air.exposure(corner) > 0.9 }
+  for place in open_places(cap, cap.bounds().longer_side() * 0.15) {
+    expect air.exposure(place) < 0.5
+  }
 }

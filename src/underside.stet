@@ -107,8 +107,10 @@ fn Ripeness.new(cap: Cap, edit rng: random.Rng) -> Ripeness {
 fn Ripeness.at(self, place: Point) -> F64 {
   unevenness = 0.6 * @patches.at(place) + 0.25 * @mottling.at(place) + @tilt.dot(place)
   from_stem = place.length() - @cap.stem_radius
-  unevenness.exp() * ramp(from_stem, @size * 0.07) * ramp(@cap.rim.inset(place), @size * 0.06)
+  unevenness.exp() * ramp(from_stem, @size * 0.07) * @thinning_at_rim(place)
 }
+
+fn Ripeness.thinning_at_rim(self, place: Point) -> F64 { ramp(@cap.rim.inset(place), @size * 0.06) }
 
 // Rises from 0.04 to nearly 1, most of the way within `scale`.
 fn ramp(distance: F64, scale: F64) -> F64 { 1.0 - 0.96 * (-distance / scale).exp() }

@@ -1,5 +1,5 @@
 import ./cap { Description }
-import ./specimens { Specimen }
+import ./specimens { Specimen, open_places }
 
 test "spores are released from under the cap, and not from the stem" (specimen: Specimen) {
   underside = Underside.grow(specimen.cap(), specimen.habit()) catch NothingGrew(_) { return }
@@ -20,4 +20,14 @@ test "a cap with no room for gills is refused" {
 test "fine pores keep clear of a very wide stem" {
   cap = Cap.new(Description { size: 100, roughness: 0, stem_width: 97.0007 })
   expect not Underside.grow(cap, Habit { has_pores: true, spacing: 0.3 }).faces.is_empty()
+}
+
+test "any cap thins at its rim, and not far from it" (specimen: Specimen) {
+  cap = specimen.cap()
+  var rng = random.new(specimen.seed)
+  ripeness = Ripeness.new(cap, edit rng)
+  for corner in cap.rim.corners { expect 0.0 < ripeness.thinning_at_rim(corner) < 0.25 }
+  for place in open_places(cap, cap.bounds().longer_side() * 0.15) {
+    expect ripeness.thinning_at_rim(place) > 0.9
+  }
 }
