@@ -4,6 +4,7 @@ import random
 import ./cap { Cap, Percent }
 import ./noise { Noise }
 import ./plane { Point, heading, point }
+import ./rim_distance { RimDistance }
 
 pub type Degrees = F64 where -360.0 <= it <= 360.0, "must be from -360 to 360"
 
@@ -17,7 +18,7 @@ pub fn Draft.trail(self, size: F64) -> Point { heading(@toward / 360.0) * (size 
 
 pub type Air {
   draft: Draft,
-  cap: read Cap,
+  from_rim: RimDistance,
   size: F64,
   eddies: Noise,
   ripples: Noise,
@@ -30,7 +31,7 @@ pub fn Air.new(draft: Draft, cap: Cap, seed: Int) -> Air {
   size = cap.bounds().longer_side()
   Air {
     draft,
-    cap,
+    from_rim: RimDistance.new(cap.rim),
     size,
     eddies: Noise.new(edit rng, size * 0.3),
     ripples: Noise.new(edit rng, size * 0.08),
@@ -41,7 +42,7 @@ pub fn Air.new(draft: Draft, cap: Cap, seed: Int) -> Air {
 
 // The middle of the cap is sheltered, and the rim isn't.
 fn Air.exposure(self, place: Point) -> F64 {
-  0.2 + 0.8 * (-@cap.rim.inset(place).abs() / (@size * 0.14)).exp()
+  0.2 + 0.8 * (-@from_rim.at(place) / (@size * 0.14)).exp()
 }
 
 const flight_steps = 8

@@ -113,7 +113,8 @@ fn Rim.has_notch_between(self, a: Point, a_sector: Int, b: Point, b_sector: Int)
   false
 }
 
-// Returns how far a place is from the edge that's straight out from the hub. It's negative outside.
+// Returns how far a place is from the line through the edge that's straight out from the hub. It's
+// negative outside. That line may run far from the rim, so a distance comes from `RimDistance`.
 pub fn Rim.inset(self, place: Point) -> F64 { @inset_in(@sector_at(place), place) }
 
 // A sector is the triangle between the hub, the corner with the same index, and the next one.

@@ -6,6 +6,7 @@ import ./gills { Gaps, Gill }
 import ./noise { Noise }
 import ./plane { Point, heading }
 import ./pores { Pore }
+import ./rim_distance { RimDistance }
 
 pub data Habit {
   has_pores: Bool = false,
@@ -91,12 +92,20 @@ fn eased(previous: F64, width: F64, lag: F64) -> F64 { width + max(previous - wi
 
 // How much a cap sheds from place to place. It ripens in patches, rests a little to one side, and
 // thins toward the stem and the rim.
-type Ripeness { cap: read Cap, size: F64, tilt: Point, patches: Noise, mottling: Noise }
+type Ripeness {
+  cap: read Cap,
+  from_rim: RimDistance,
+  size: F64,
+  tilt: Point,
+  patches: Noise,
+  mottling: Noise,
+}
 
 fn Ripeness.new(cap: Cap, edit rng: random.Rng) -> Ripeness {
   size = cap.bounds().longer_side()
   Ripeness {
     cap,
+    from_rim: RimDistance.new(cap.rim),
     size,
     tilt: heading(rng.float()) * (0.6 / size),
     patches: Noise.new(edit rng, size * 0.2),
@@ -110,7 +119,7 @@ fn Ripeness.at(self, place: Point) -> F64 {
   unevenness.exp() * ramp(from_stem, @size * 0.07) * @thinning_at_rim(place)
 }
 
-fn Ripeness.thinning_at_rim(self, place: Point) -> F64 { ramp(@cap.rim.inset(place), @size * 0.06) }
+fn Ripeness.thinning_at_rim(self, place: Point) -> F64 { ramp(@from_rim.at(place), @size * 0.06) }
 
 // Rises from 0.04 to nearly 1, most of the way within `scale`.
 fn ramp(distance: F64, scale: F64) -> F64 { 1.0 - 0.96 * (-distance / scale).exp() }
