@@ -20,6 +20,7 @@ pub data Diagram {
   stem_radius: F64,
   gills: List<List<Point>>,
   pores: List<List<Point>>,
+  scale_bar: List<Point>,
 }
 
 pub fn Diagram.read(svg: Str) -> Diagram? {
@@ -31,6 +32,7 @@ pub fn Diagram.read(svg: Str) -> Diagram? {
     stem_radius: number(between(svg, `<circle id="stem" r="`, `"`)),
     gills: ["full", "short", "fork"].flat_map(kind => paths_in(svg, "{kind}-gills")),
     pores: paths_in(svg, "pores"),
+    scale_bar: try paths_in(svg, "scale").first(),
   }
 }
 
