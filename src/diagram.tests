@@ -1,7 +1,8 @@
-import ./cap { Cap, Description }
+import ./cap { Cap, CapSize, Description, Percent }
 import ./draft { Draft }
 import ./outline { Radius }
 import ./overlay { Diagram }
+import ./sheet { Pixels }
 import ./specimens { Specimen }
 import ./underside { Habit, NothingGrew }
 
@@ -31,4 +32,20 @@ test "the scale bar isn't cut short on a narrow sheet" {
   cap = Cap.new(Description { outline: :custom(radii), size: 72, stem_width: 0.5 })
   sheet = Sheet.under(cap, Draft { strength: 100, toward: 0 }, 400)
   expect_true_scale_bar(draw(Underside.grow(cap, Habit { spacing: 0.3 }), sheet))
+}
+
+test "the scale bar is whole and true to its label on any sheet" (
+  size: CapSize,
+  width: Radius,
+  strength: Percent,
+  pixels: Pixels,
+) {
+  underside = Underside.grow(Cap.new(Description { size: 5 }), Habit {})
+  for across in [width, Radius(0.1)] {
+    radii = List.filled_by(120, index => if index % 60 == 0 { Radius(100) } else { across })
+    cap = Cap.new(Description { outline: :custom(radii), size, stem_width: 0.5 })
+    for toward in [0.0, 45.0, 90.0] {
+      expect_true_scale_bar(draw(underside, Sheet.under(cap, Draft { strength, toward }, pixels)))
+    }
+  }
 }
