@@ -63,7 +63,8 @@ fn draw_pores(pores: [Pore]) -> Html {
 
 // A bar of a round length, in the bottom left corner.
 fn scale_bar(sheet: Sheet, pen: F64) -> Html {
-  length = [50.0, 20.0, 10.0, 5.0, 2.0].first_where(length => length <= pen * 80.0) else 1.0
+  room = min(pen * 80.0, sheet.size().x - pen * 32.0)
+  length = [50.0, 20.0, 10.0, 5.0, 2.0].first_where(length => length <= room) else 1.0
   start = sheet.corner + point(pen * 16.0, sheet.size().y - pen * 14.0)
   """
     <g id="scale" fill="#3a2a20" font-family="Georgia, serif" font-size="{number(pen * 9.0)}">
