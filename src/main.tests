@@ -128,6 +128,24 @@ test "a longer night keeps the saved print of any cap, in any colors" (
   })
 }
 
+test "every option reaches the pictures that are saved" (
+  specimen: Specimen,
+  breeze: Draft,
+  hours: Hours,
+) with scenarios {
+  grown = Underside.grow(specimen.cap(), specimen.habit()) catch underside.NothingGrew(_) { return }
+  paper = Sheet.under(grown.cap, breeze, 50)
+  fall = Night.new(grown, breeze, paper, specimen.seed)
+  expected = print.after(fall, hours, colors.rgb(255, 0, 0), colors.rgb(0, 0, 255))
+  air = "--draft {breeze.strength} --draft-toward {breeze.toward}"
+  with_tool(() => {
+    settings = "--hours {hours} --pixels 50 --color red --paper blue"
+    expect run_command("{specimen.arguments()} {air} {settings}") == CommandResult {}
+    expect saved("underside.svg") == diagram.draw(grown, paper)
+    expect read_file_bytes("print.ppm") == expected
+  })
+}
+
 // None of these looks the same in a mirror, or has its stem in the middle of the sheet.
 const lopsided_caps: List<Text> = [
   "--outline 40,55,20,30,12,44 --stem 7,5",
