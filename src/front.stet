@@ -68,6 +68,9 @@ pub fn Front.admit(edit self, index: Size, tip: Tip) -> Bool {
     @exceeds_spacing((old @tips)[0].angle + turn - (old @tips)[old @tips.size - 1].angle)
   }
 
+  // Nor is even the first one started on a ring that's too short.
+  claim if result { @exceeds_spacing(turn) }
+
   spec slot = min(index + 1, old @tips.size)
   claim @tips == if result { (old @tips)[..slot] + [tip] + (old @tips)[slot..] } else { old @tips }
   claim @radius == old @radius and @spacing == old @spacing

@@ -67,6 +67,9 @@ type Grower {
     shoot.gill.path.size > 0 and @stem.misses_path(shoot.gill.path)
   }
 
+  // The front holds new gills to this grower's spacing, and no narrower one.
+  claim @front.spacing == micrometers(@spacing)
+
   // Each tip has a gill of its own, so no gill is drawn back and forth between two tips.
   claim every tip in @front.tips { tip.gill < @shoots.size }
   claim every i in 0..@front.tips.size {
