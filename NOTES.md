@@ -4,6 +4,8 @@
 - **Is the spacing the usual gap or the widest one?** The brief only says that a gap has to exceed it before a gill starts. Here it's that threshold, so a gap that has just been split is narrower than the spacing.
 - **Should the diagram be mirrored?** A cap that's turned over is the mirror image of its print. Here the diagram isn't mirrored, so that it can be laid over the print.
 - **May spores land under the stem?** The brief only says that none are released there. Here the cut stem stands on the paper, so its patch stays blank even in a draft.
+- **May the rim swell past the radii that were given?** Here one smooth curve runs through them, so it bulges beside a sudden dip. Eleven radii of 40 and one of 2 give horns that reach 50. The curve could stay between each pair of radii, which would flatten the lobes of other outlines too.
+- **Should a gill start within a spacing of the rim?** Here it doesn't, so a very coarse cap has bare wedges, as with `--spacing 20`. Filling them would put stubs all around the rim.
 
 ## Rules that must always hold
 1. A new gill starts only where the gap exceeds the spacing that I chose.

@@ -34,13 +34,16 @@ In the diagram, gills that start at the stem are dark brown, shorter ones are ta
 A print takes a second or two. The time grows with the hours and with the picture's area, so ten hours at 6000 pixels take about 20 seconds, and longer in a draft.
 
 ## What's proved
-- **Spacing.** A gill is admitted to a gap only if that gap, measured along the ring around the stem, exceeds the spacing to the nearest micrometer.
+- **Spacing.** A gill is admitted to a gap only if that gap, measured along the ring around the stem, exceeds the spacing. Passing on the spacing that you chose, and rounding it to micrometers, is only tested.
 - **No crossing.** The gills keep their order around the stem, and no two pass through the same angle as they grow from one ring to the next. Ending some gills never moves, adds or ends another. For both of these rules, turning the angles into lines on the paper is only tested.
 - **The stem.** No spore is released from the cap's stem, at any point of any gill or pore. Each line is checked against the stem as it grows, and is left out if it would touch. It's proved that this check is enough, and that only lines that passed it shed spores. That it never cuts a gill short is only tested. The proof ends where a spore is released, and doesn't follow its fall.
 - **A longer night.** Each pixel counts just the spores that land on it in the hours given, to the nearest minute, so it has at least as many after a longer night. The picture keeps its size, and each pixel's red, green and blue can only move toward the spores' color. That the command saves this picture, and uses the hours for nothing else, is only tested.
+- **Stopping early.** Nothing is saved until both pictures are made, so Ctrl-C while the spores fall leaves the earlier pair alone.
 
 ## What's only tested
 - **On the paper,** gills never cross and start only in wide enough gaps, and pores keep their spacing. Both fill the cap, and stay inside it along their whole length, even at a notch. This is measured on generated caps up to the limit of 1,333 spacings across for gills, and up to 150 for pores. Both are also measured on the largest cap at the finest spacing.
 - **The two pictures match.** The diagram shows what grew. When the saved print of a lopsided cap is laid over its saved diagram, the spores lie beside the gills or within the pores, and none lies under the stem.
 - **The saved print** only deepens overnight, for generated caps, colors and drafts, up to 72 hours.
+- **A failed save.** A full disk, a bad name or a file that can't be written leaves both earlier pictures as they were.
+- The print thins toward the rim, and a split in the rim leaves no pale line beyond its end. The diagram's scale bar is whole, and as long as its label says.
 - Spores drift the way that the draft blows, and the same options give the same pictures.
