@@ -1,21 +1,23 @@
 # Notes
 
 ## Open questions
-- **Is the spacing the usual gap or the widest one?** The brief only says that a gap has to exceed it before a gill starts. Here it's that threshold, so a gap that has just been split is narrower than the spacing.
-- **Should the diagram be mirrored?** A cap that's turned over is the mirror image of its print. Here the diagram isn't mirrored, so that it can be laid over the print.
-- **May spores land under the stem?** The brief only says that none are released there. Here the cut stem stands on the paper, so its patch stays blank even in a draft.
-- **May the rim swell past the radii that were given?** Here one smooth curve runs through them, so it bulges beside a sudden dip. Eleven radii of 40 and one of 2 give horns that reach 50. The curve could stay between each pair of radii, which would flatten the lobes of other outlines too.
-- **Should a gill start within a spacing of the rim?** Here it doesn't, so a very coarse cap has bare wedges, as with `--spacing 20`. Filling them would put stubs all around the rim.
+None.
 
 ## Rules that must always hold
 1. A new gill starts only where the gap exceeds the spacing that I chose.
 2. Gills never cross.
 3. No spores are released from the stem.
 4. A longer night keeps every spore of a shorter one in the same place.
-5. The gills or pores fill the cap that I described, and stay inside it.
+5. The gills or pores fill the cap that I described, and stay inside it, however sudden its dips.
 6. The diagram shows the underside that made the print, and the same description always gives the same pictures.
+7. With no roughness, the rim passes through every radius that I give, and stays between each neighboring pair.
+8. A named outline keeps giving the same two pictures, byte for byte.
 
 ## Other rules
+- The spacing is the threshold that a gap has to exceed, and not the usual gap. So a gap that has just been split is narrower than the spacing.
+- The diagram isn't mirrored, as a cap that's turned over would be, so that it can be laid over the print.
+- The stem's patch stays blank, even in a draft.
+- No gill starts within a spacing of the rim, even if that leaves bare wedges on a very coarse cap, as with `--spacing 20`.
 - A gap is measured along the ring around the stem. A gill puts up with one that's 5% to 45% over the spacing, so that new gills don't all start together.
 - For pores, the spacing is the least distance between their centers, and `--forking` has no effect.
 - Gills don't fork within three spacings of the stem's center, or into a gap that needs more than one new gill. Shorter gills start there, even with `--forking 100`.
