@@ -1,4 +1,6 @@
 // These tests run the real main on a simulated machine.
+import codec
+import sha256
 import server/scenarios { CommandResult, main_host, read_file, read_file_bytes, run_command }
 import ./overlay { Diagram, Overlay, Print, Tone }
 import ./plane { point }
@@ -189,6 +191,27 @@ test "the seed alone chooses the specimen" with scenarios {
   with_tool(() => {
     expect reds("--seed 7") == reds("--seed 7")
     expect reds("--seed 7") != reds("--seed -7")
+  })
+}
+
+// The start of the SHA-256 of the diagram and then the print.
+fn fingerprint(arguments: Str) -> Text {
+  expect run_command("--size 30 --hours 2 --pixels 100 {arguments}") == CommandResult {}
+  picture = read_file_bytes("print.ppm") else panic("the print wasn't saved")
+  codec.hex(sha256.sha256(concat([saved("underside.svg"), picture]))[..8])
+}
+
+test "a named outline keeps its pictures, byte for byte" with scenarios {
+  (name, smooth_gills, rough_pores) = each(
+    ("round", "64a0741eb18de42d", "9b062e84e6c06255"),
+    ("oval", "4fdd637faa7224ae", "17e2da277033712b"),
+    ("wavy", "5ede154170e990e9", "3652748374e72052"),
+    ("kidney", "37c7e828af9ee6f1", "24f32a7183356e6c"),
+    ("fan", "34df9dd25366ddf5", "93050fc70acfd2d4"),
+  )
+  with_tool(() => {
+    expect fingerprint("--outline {name} --roughness 0") == smooth_gills
+    expect fingerprint("--outline {name} --pores --seed 7 --draft 40") == rough_pores
   })
 }
 
