@@ -3,7 +3,7 @@ import codec
 import sha256
 import server/scenarios { CommandResult, main_host, read_file, read_file_bytes, run_command }
 import ./overlay { Diagram, Overlay, Print, Tone }
-import ./plane { point }
+import ./plane { bearing, point }
 import ./ruler { is_inside_polygon }
 import ./specimens { Specimen }
 
@@ -24,6 +24,39 @@ test "the diagram shows the cap and its stem on the sheet" with scenarios {
     expect svg.contains(`width="100" height="100" viewBox="-75.000 -45.000 130.000 130.000"`)
     expect svg.contains(`<path id="cap" d="M-10.000,-30.000 `)
     expect svg.contains(`<circle id="stem" r="4.000"`)
+  })
+}
+
+const bracket = "40,40,40,40,8,6,6,6,8,40,40,40"
+const bitten = "40,40,40,40,40,40,40,40,40,40,40,2"
+const four_lobes = "40,10,10,40,10,10,40,10,10,40,10,10"
+
+test "the saved rim is an arc of a circle between equal radii" with scenarios {
+  (radii, from_degrees, arc_degrees) = each((bracket, 270.0, 180.0), (bitten, 0.0, 300.0))
+  with_tool(() => {
+    expect run_command("--outline {radii} --roughness 0 --pixels 100") == CommandResult {}
+    drawn = Diagram.read(saved("underside.svg")) else panic("the diagram has no frame")
+    arc = drawn.rim.filter(
+      corner => (bearing(corner) * 360.0 - from_degrees).floor_mod(360.0) <= arc_degrees
+    )
+    expect F64(arc.size) > arc_degrees
+    for corner in arc { expect corner.length().is_near(40, 0.01) }
+  })
+}
+
+test "a stem is accepted just where the radii put the cap" with scenarios {
+  outside = refusal("--stem is outside the cap")
+  (arguments, expected) = each(
+    ("--outline {bitten} --stem -27.5,-27.5", CommandResult {}),
+    ("--outline {bitten} --stem 13,39", outside),
+    ("--outline {bitten} --stem -38,10 --pores", CommandResult {}),
+    ("--outline {four_lobes} --stem 6.6,6.6", CommandResult {}),
+    ("--outline {four_lobes} --stem 7.5,7.5", outside),
+    ("--outline {bracket} --stem 0,21", CommandResult {}),
+    ("--outline 4,1,1,4,1,1,4,1,1,4,1,1 --stem -13.2,-13.2 --size 160", CommandResult {}),
+  )
+  with_tool(() => {
+    expect run_command("{arguments} --roughness 0 --stem-width 2 --pixels 100") == expected
   })
 }
 
