@@ -1,4 +1,5 @@
 import ./ruler { Line, is_inside_polygon, lines_around }
+import ./specimens { Steps }
 
 test "an outline is a name or a list of radii" {
   expect Outline.read("fan") == :named(:fan)
@@ -19,6 +20,72 @@ test "radii go clockwise from the top" {
   scale = -reaches[0].y / 10.0
   for index, expected in [point(0, -10), point(30, 0), point(0, 20), point(-15, 0)] {
     expect (reaches[index] - expected * scale).length() < 1e-6
+  }
+}
+
+// The way from the hub to each corner of a rim with no roughness, in the radii's own unit.
+fn spokes_of(radii: Radii) -> List<Point> {
+  rim = Rim.new(:custom(radii), 60, 0, 1)
+  scale = radii[0] / (rim.corners[0] - rim.hub).length()
+  rim.corners.map(corner => (corner - rim.hub) * scale)
+}
+
+fn expect_radii_kept(radii: Radii) {
+  spokes = spokes_of(radii)
+  for index, radius in radii {
+    given = heading(F64(index) / F64(radii.size)) * radius
+    expect spokes.any(spoke => (spoke - given).length() < radius * 1e-9)
+  }
+
+  for spoke in spokes {
+    index = floor(bearing(spoke) * F64(radii.size))
+    before = radii[index.floor_mod(radii.size)]
+    after = radii[(index + 1).floor_mod(radii.size)]
+    expect min(before, after) * (1.0 - 1e-9) <= spoke.length() <= max(before, after) * (1.0 + 1e-9)
+  }
+}
+
+test "a rim passes through any radii, and stays between each pair" (radii: Radii, steps: Steps) {
+  expect_radii_kept(radii)
+  expect_radii_kept(steps.radii())
+}
+
+test "a rim keeps to the most extreme radii, however many there are" {
+  count = each(3, 7, 359, 719, 720, 721, 2000)
+  lengths: [Radius; 7] = [1000, 0.1, 0.1, 999, 1000, 1000, 0.11]
+  expect_radii_kept(List.filled_by(count, index => lengths[index % 7]))
+}
+
+// A curve's change of slope from one edge to the next falls with the square of their number, and a
+// corner's only in proportion to it. 12 is the most for a cubic that rises by 1 and never falls.
+fn expect_smooth(radii: Radii) {
+  logs = spokes_of(radii).map(spoke => spoke.length().ln())
+  edges = logs.size / radii.size  // from one radius to the next
+  for index, here in logs {
+    bend = logs[(index - 1).floor_mod(logs.size)] - 2.0 * here + logs[(index + 1) % logs.size]
+    rises = [index - 1, index].map(edge => {
+      before = edge.floor_mod(logs.size) / edges
+      (radii[(before + 1) % radii.size] / radii[before]).ln().abs()
+    })
+
+    expect bend.abs() <= 12.0 * max(rises[0], rises[1]) / F64(edges * edges) + 1e-9
+  }
+}
+
+test "a rim has no corner, at a radius or between two" (radii: Radii, steps: Steps) {
+  expect_smooth(radii)
+  expect_smooth(steps.radii())
+}
+
+test "a gentle outline flows through its radii, with no flat spot at each one" {
+  // These are every 15 degrees along a Catmull-Rom curve, such as a named outline has.
+  flowing: List<F64> = [
+    40.0, 41.1, 43.2, 45.2, 46.0, 44.9, 42.8, 40.3, 38.0, 35.6, 33.1, 31.1, 30.0, 30.1, 31.0, 32.4,
+    34.0, 36.2, 39.2, 42.2, 44.0, 43.8, 42.3, 40.6,
+  ]
+  spokes = spokes_of([40, 46, 38, 30, 34, 44])
+  for index, radius in flowing {
+    expect spokes[index * spokes.size / flowing.size].length().is_near(radius, 0.5)
   }
 }
 

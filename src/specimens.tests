@@ -2,7 +2,7 @@
 // they're `refined`.
 import random
 import ./cap { Cap, CapSize, Description, Percent, StemPosition }
-import ./outline { Outline, Radius, Rim }
+import ./outline { Outline, Radii, Radius, Rim }
 import ./plane { Point }
 import ./ruler { Grid, lines_around }
 import ./underside { Habit }
@@ -53,6 +53,13 @@ pub fn Specimen.arguments(self) -> Text {
   "--outline {@outline} --size {@size} --roughness {@roughness} --seed {@seed} "
     + "--stem {@stem()} --stem-width {@stem_diameter()} --spacing {@spacing()} {growth}"
 }
+
+type Level = Int where 0 <= it <= 2
+
+// Radii with only three lengths among them, which make arcs with sudden steps in between.
+pub data Steps { lengths: [Radius; 3], levels: List<Level> where it.size >= 3 }
+
+pub fn Steps.radii(self) -> Radii { @levels.map(level => @lengths[level]) }
 
 // How many spacings a cap is across. The default cap is 67, and the limits allow 1,333.
 pub type Across = Int where 21 <= it <= 1333
