@@ -69,7 +69,7 @@ pub fn Rim.new(outline: Outline, size: F64, roughness: F64, seed: Int) -> Rim {
   corners = List.filled_by(count, index => {
     turns = F64(index) / F64(count)
     unevenness = ripples.sum(ripple => ripple.height_at(turns))
-    heading(turns) * (closed_spline(knots, turns) + roughness * unevenness).exp()
+    heading(turns) * (outline.curve_at(knots, turns) + roughness * unevenness).exp()
   })
 
   bounds = Bounds.around(corners)
@@ -128,8 +128,9 @@ fn Rim.inset_in(self, sector: Int, place: Point) -> F64 {
   edge.cross(place - start) / edge.length()
 }
 
-// A Catmull-Rom curve through values that are spread evenly around one turn.
-fn closed_spline(knots: [F64], turns: F64) -> F64 {
+// A smooth curve through values that are spread evenly around one turn. The named shapes were drawn
+// for one that swings past its values, but the user's radii are limits.
+fn Outline.curve_at(self, knots: [F64], turns: F64) -> F64 {
   position = turns * F64(knots.size)
   index = floor(position)
   t = position - F64(index)
@@ -137,7 +138,33 @@ fn closed_spline(knots: [F64], turns: F64) -> F64 {
   b = knots[index % knots.size]
   c = knots[(index + 1) % knots.size]
   d = knots[(index + 2) % knots.size]
+  match self {
+    :named(_) => catmull_rom(a, b, c, d, t)
+    :custom(_) => monotone_cubic(a, b, c, d, t)
+  }
+}
+
+// Goes from b to c as t goes from 0 to 1. The knots before and after those are a and d.
+fn catmull_rom(a: F64, b: F64, c: F64, d: F64, t: F64) -> F64 {
   b + 0.5 * t * (c - a + t * (2.0 * a - 5.0 * b + 4.0 * c - d + t * (3.0 * (b - c) + d - a)))
+}
+
+// The same, but it never leaves the range from b to c. It's a Bezier curve, which stays among its
+// control points.
+fn monotone_cubic(a: F64, b: F64, c: F64, d: F64, t: F64) -> F64 {
+  leaving = b + handle(b - a, c - b)
+  arriving = c - handle(c - b, d - c)
+  rest = 1.0 - t
+  rest * rest * (rest * b + 3.0 * t * leaving) + t * t * (3.0 * rest * arriving + t * c)
+}
+
+// How far a knot's control points are above and below it, given the rises to it and from it. Both
+// get the same, so there's no corner. It's Catmull-Rom's, unless that would pass a neighbor.
+fn handle(rise_to: F64, rise_from: F64) -> F64 {
+  usual = (rise_to + rise_from) / 6.0
+  if rise_to > 0.0 and rise_from > 0.0 { return min(usual, min(rise_to, rise_from)) }
+  if rise_to < 0.0 and rise_from < 0.0 { return max(usual, max(rise_to, rise_from)) }
+  0.0
 }
 
 type Ripple { waves: F64, height: F64, phase: F64 }
