@@ -3,7 +3,7 @@ import ./cap { Description, StemPosition }
 import ./outline { Shape }
 import ./plane { bearing, point }
 import ./ruler { Grid, Line, lines_along, lines_around }
-import ./specimens { Across, Specimen, largest, notched_cap, open_places }
+import ./specimens { Across, Specimen, Steps, dipping_caps, largest, notched_cap, open_places }
 import ./underside { Habit }
 
 fn grown(specimen: Specimen) -> List<Gill> {
@@ -105,6 +105,22 @@ fn expect_rules_kept(cap: Cap, habit: Habit) {
 test "gills keep every rule on a finely spaced cap" (specimen: Specimen, across: Across) {
   set_time_limit(120s)
   (cap, habit) = specimen.refined(across)
+  expect_rules_kept(cap, habit)
+}
+
+test "gills keep every rule beside a sudden dip" {
+  for cap in dipping_caps() { expect_rules_kept(cap, Habit {}) }
+}
+
+type FewAcross = Int where 8 <= it <= 150  // This keeps the test quick.
+
+test "gills keep every rule on a cap of arcs and steps" (
+  specimen: Specimen,
+  steps: Steps,
+  across: FewAcross,
+) {
+  set_time_limit(120s)
+  (cap, habit) = specimen.stepped(steps).refined(across)
   expect_rules_kept(cap, habit)
 }
 

@@ -1,7 +1,7 @@
 import ./cap { Description }
 import ./outline { Shape }
 import ./ruler { Grid, Line, lines_around }
-import ./specimens { Specimen, largest, notched_cap, open_places }
+import ./specimens { Specimen, Steps, dipping_caps, largest, notched_cap, open_places }
 import ./underside { Habit }
 
 fn centers_of(pores: [Pore], spacing: F64) -> Grid {
@@ -64,6 +64,20 @@ type Across = Int where 8 <= it <= 150
 test "pores keep every rule on a finely spaced cap" (specimen: Specimen, across: Across) {
   set_time_limit(120s)
   (cap, habit) = specimen.refined(across)
+  expect_rules_kept(cap, habit)
+}
+
+test "pores keep every rule beside a sudden dip" {
+  for cap in dipping_caps() { expect_rules_kept(cap, Habit {}) }
+}
+
+test "pores keep every rule on a cap of arcs and steps" (
+  specimen: Specimen,
+  steps: Steps,
+  across: Across,
+) {
+  set_time_limit(120s)
+  (cap, habit) = specimen.stepped(steps).refined(across)
   expect_rules_kept(cap, habit)
 }
 

@@ -61,6 +61,27 @@ pub data Steps { lengths: [Radius; 3], levels: List<Level> where it.size >= 3 }
 
 pub fn Steps.radii(self) -> Radii { @levels.map(level => @lengths[level]) }
 
+// The same specimen, but with exactly these steps for its rim.
+pub fn Specimen.stepped(self, steps: Steps) -> Specimen {
+  Specimen { ..self, outline: :custom(steps.radii()), roughness: 0 }
+}
+
+// A bracket, a bitten cap, four lobes, and the deepest dips that radii can give.
+const dipping_outlines: List<Radii> = [
+  [40, 40, 40, 40, 8, 6, 6, 6, 8, 40, 40, 40],
+  [40, 40, 40, 40, 40, 40, 40, 40, 40, 40, 40, 2],
+  [40, 10, 10, 40, 10, 10, 40, 10, 10, 40, 10, 10],
+  [1000, 1000, 1000, 0.1, 1000, 1000, 1000],
+  [1000, 1000, 0.1, 0.1, 1000, 0.1, 0.1],
+]
+
+pub fn dipping_caps() -> List<Cap> {
+  dipping_outlines.flat_map(radii => [0.5, 12.0].map(stem_width => {
+    description = Description { outline: :custom(radii), roughness: 0, stem_width }
+    Cap.new(description) catch _ { panic("the usual stem is inside the rim") }
+  }))
+}
+
 // How many spacings a cap is across. The default cap is 67, and the limits allow 1,333.
 pub type Across = Int where 21 <= it <= 1333
 
