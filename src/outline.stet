@@ -149,22 +149,45 @@ fn catmull_rom(a: F64, b: F64, c: F64, d: F64, t: F64) -> F64 {
   b + 0.5 * t * (c - a + t * (2.0 * a - 5.0 * b + 4.0 * c - d + t * (3.0 * (b - c) + d - a)))
 }
 
-// The same, but it never leaves the range from b to c. It's a Bezier curve, which stays among its
-// control points.
+// The same, but it never leaves the range from b to c.
 fn monotone_cubic(a: F64, b: F64, c: F64, d: F64, t: F64) -> F64 {
-  leaving = b + handle(b - a, c - b)
-  arriving = c - handle(c - b, d - c)
-  rest = 1.0 - t
-  rest * rest * (rest * b + 3.0 * t * leaving) + t * t * (3.0 * rest * arriving + t * c)
+  require a.abs() <= 7.0, b.abs() <= 7.0, c.abs() <= 7.0, d.abs() <= 7.0  // ln(1000) is 6.9.
+  require 0.0 <= t <= 1.0
+
+  claim if t == 0.0 or b == c { result == b }
+  claim min(b, c) - 1e-9 <= result <= max(b, c) + 1e-9
+
+  rise = c - b
+  if rise == 0.0 { return b }
+  share = ease(handle((b - a) / rise), handle((d - c) / rise), t)
+  proof share_stays_between(b, c, share)
+  b + rise * share
 }
 
-// How far a knot's control points are above and below it, given the rises to it and from it. Both
-// get the same, so there's no corner. It's Catmull-Rom's, unless that would pass a neighbor.
-fn handle(rise_to: F64, rise_from: F64) -> F64 {
-  usual = (rise_to + rise_from) / 6.0
-  if rise_to > 0.0 and rise_from > 0.0 { return min(usual, min(rise_to, rise_from)) }
-  if rise_to < 0.0 and rise_from < 0.0 { return max(usual, max(rise_to, rise_from)) }
-  0.0
+// Without this, the prover follows the rounding through all of `ease` again, which is slow.
+proof fn share_stays_between(b: F64, c: F64, share: F64) {
+  require b.abs() <= 7.0, c.abs() <= 7.0, -1e-12 <= share <= 1.0 + 1e-12
+
+  claim min(b, c) - 1e-9 <= b + (c - b) * share <= max(b, c) + 1e-9
+}
+
+// A third of the slope at one end of a rise of 1, given the rise beyond that end. It's the slope of
+// Catmull-Rom, unless that would overshoot on either side. Both sides agree, so there's no corner.
+fn handle(beyond: F64) -> F64 {
+  claim 0.0 <= result <= 1.0
+
+  if beyond > 0.0 { min((beyond + 1.0) / 6.0, min(beyond, 1.0)) } else { 0.0 }
+}
+
+// A Bezier curve whose control points are 0, `leaving`, 1 - `arriving` and 1.
+fn ease(leaving: F64, arriving: F64, t: F64) -> F64 {
+  require 0.0 <= leaving <= 1.0, 0.0 <= arriving <= 1.0, 0.0 <= t <= 1.0
+
+  claim if t == 0.0 { result == 0.0 }
+  claim -1e-12 <= result <= 1.0 + 1e-12
+
+  rest = 1.0 - t
+  t * (t * t + 3.0 * rest * (rest * leaving + t * (1.0 - arriving)))
 }
 
 type Ripple { waves: F64, height: F64, phase: F64 }
