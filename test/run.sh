@@ -41,3 +41,8 @@ expect_whole_svg underside.svg
 expect_ppm print.ppm 6000 6000
 "$PROGRAM" --roughness 0 --pixels 400 --hours 72 --draft 100 --draft-toward 45
 expect_ppm print.ppm 400 400
+
+# The same cap and spacing, with the deepest dips that radii allow, among 5,000 of them.
+radii=$(seq 5000 | awk '{ print ($1 % 500 == 0 ? 0.1 : 1000) }' | paste -sd , -)
+"$PROGRAM" --outline "$radii" --roughness 0 --size 400 --spacing 0.3 --hours 1
+expect_whole_svg underside.svg
