@@ -18,6 +18,8 @@ None.
 - The diagram isn't mirrored, as a cap that's turned over would be, so that it can be laid over the print.
 - The stem's patch stays blank, even in a draft.
 - No gill starts within a spacing of the rim, even if that leaves bare wedges on a very coarse cap, as with `--spacing 20`.
+- A named outline's curve may swing past its own radii, so typing those radii in gives a slightly different rim.
+- The rim is drawn as 720 or more short straight pieces, with an end on each radius. So a sudden step among scores of radii turns too tightly to look rounded, and 720 or more radii are joined directly.
 - A gap is measured along the ring around the stem. A gill puts up with one that's 5% to 45% over the spacing, so that new gills don't all start together.
 - For pores, the spacing is the least distance between their centers, and `--forking` has no effect.
 - Gills don't fork within three spacings of the stem's center, or into a gap that needs more than one new gill. Shorter gills start there, even with `--forking 100`.

@@ -29,11 +29,14 @@ Build it with `stet release -o out/sporeprint`, and then try:
 | `--pixels` | the longer side of the pictures | 50 to 6000 | 1600 |
 | `--print`, `--diagram` | where the pictures are saved | | print.ppm, underside.svg |
 
+With `--roughness 0`, the rim passes through each of your radii, in the proportions that you gave. It's a smooth curve that's never farther out than the longer of two neighboring radii, or farther in than the shorter, and the last and the first are neighbors too. So between two equal radii it's an arc of a circle, and `--outline 40,40,40,40,8,6,6,6,8,40,40,40` is a bracket whose upper half is a half circle. Roughness then makes that rim uneven, and may take it past the radii. `--size` and `--stem` go by the finished cap.
+
 In the diagram, gills that start at the stem are dark brown, shorter ones are tan and forks are red. Each kind is a named group in the SVG.
 
 A print takes a second or two. The time grows with the hours and with the picture's area, so ten hours at 6000 pixels take about 20 seconds, and longer in a draft.
 
 ## What's proved
+- **Your radii.** The curve from one radius to the next starts on the first, stays between the two to within a billionth, and is level if they're equal. This is proved of the radii's logarithms, which the curve is drawn through. Picking the pair, and turning the curve into a rim on the paper, is only tested.
 - **Spacing.** A gill is admitted to a gap only if that gap, measured along the ring around the stem, exceeds the spacing. Passing on the spacing that you chose, and rounding it to micrometers, is only tested.
 - **No crossing.** The gills keep their order around the stem, and no two pass through the same angle as they grow from one ring to the next. Ending some gills never moves, adds or ends another. For both of these rules, turning the angles into lines on the paper is only tested.
 - **The stem.** No spore is released from the cap's stem, at any point of any gill or pore. Each line is checked against the stem as it grows, and is left out if it would touch. It's proved that this check is enough, and that only lines that passed it shed spores. That it never cuts a gill short is only tested. The proof ends where a spore is released, and doesn't follow its fall.
@@ -41,7 +44,8 @@ A print takes a second or two. The time grows with the hours and with the pictur
 - **Stopping early.** Nothing is saved until both pictures are made, so Ctrl-C while the spores fall leaves the earlier pair alone.
 
 ## What's only tested
-- **On the paper,** gills never cross and start only in wide enough gaps, and pores keep their spacing. Both fill the cap, and stay inside it along their whole length, even at a notch. This is measured on generated caps up to the limit of 1,333 spacings across for gills, and up to 150 for pores. Both are also measured on the largest cap at the finest spacing.
+- **The rim** of a cap with no roughness passes through generated radii, stays between each pair and has no corner. The five named outlines keep their pictures, byte for byte, with two sets of options each.
+- **On the paper,** gills never cross and start only in wide enough gaps, and pores keep their spacing. Both fill the cap, and stay inside it along their whole length, even at a notch. This is measured on generated caps up to the limit of 1,333 spacings across for gills, and up to 150 for pores. Both are also measured on caps of arcs and sudden dips, and on the largest cap at the finest spacing.
 - **The two pictures match.** The diagram shows what grew. When the saved print of a lopsided cap is laid over its saved diagram, the spores lie beside the gills or within the pores, and none lies under the stem.
 - **The saved print** only deepens overnight, for generated caps, colors and drafts, up to 72 hours.
 - **A failed save.** A full disk, a bad name or a file that can't be written leaves both earlier pictures as they were.
