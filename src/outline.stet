@@ -89,7 +89,7 @@ pub fn Rim.contains_path(self, path: [Point]) -> Bool {
   for index, place in path {
     sector = @sector_at(place)
     if not (@inset_in(sector, place) > 0.0) { return false }
-    if index > 0 and @has_notch_between(path[index - 1], sector_before, place, sector) {
+    if index > 0 and @has_edge_between(path[index - 1], sector_before, place, sector) {
       return false
     }
 
@@ -99,8 +99,25 @@ pub fn Rim.contains_path(self, path: [Point]) -> Bool {
   true
 }
 
-// Whether the line between two places inside the rim meets the edge of a sector that it passes.
-fn Rim.has_notch_between(self, a: Point, a_sector: Int, b: Point, b_sector: Int) -> Bool {
+// Whether any of a path is inside. It may be when its points aren't, if it passes over a lobe.
+pub fn Rim.meets_path(self, path: [Point]) -> Bool {
+  var sector_before = 0
+  for index, place in path {
+    sector = @sector_at(place)
+    if @inset_in(sector, place) > 0.0 { return true }
+    if index > 0 and @has_edge_between(path[index - 1], sector_before, place, sector) {
+      return true
+    }
+
+    sector_before = sector
+  }
+
+  false
+}
+
+// Whether the line between two places on one side of the rim meets the edge of a sector that it
+// passes.
+fn Rim.has_edge_between(self, a: Point, a_sector: Int, b: Point, b_sector: Int) -> Bool {
   if a_sector == b_sector { return false }
 
   count = @corners.size

@@ -45,6 +45,13 @@ pub fn Bounds.size(self) -> Point { @high - @low }
 pub fn Bounds.middle(self) -> Point { (@low + @high) / 2 }
 pub fn Bounds.longer_side(self) -> F64 { @size().max_abs_component() }
 
+pub fn Bounds.meets(self, other: Bounds) -> Bool {
+  @low.x <= other.high.x
+    and other.low.x <= @high.x
+    and @low.y <= other.high.y
+    and other.low.y <= @high.y
+}
+
 expect (heading(0.25) - point(1, 0)).length() < 1e-9
 expect bearing(heading(-0.3)).is_near(-0.3, 1e-9)
 expect Bounds.around([point(1, 5), point(-3, 7)]).size() == point(4, 2)

@@ -43,7 +43,8 @@ fn RimDistance.along_row(self, row: Int, column: Int, share: F64) -> F64 {
   @distances[left] + (@distances[left + 1] - @distances[left]) * share
 }
 
-fn measure(rim: Rim, place: Point) -> F64 {
+// The exact distance, which takes a look at every edge.
+pub fn measure(rim: Rim, place: Point) -> F64 {
   var least_square = F64.infinity(), start = rim.corners[rim.corners.size - 1]
   for end in rim.corners {
     edge = end - start
