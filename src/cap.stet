@@ -1,6 +1,6 @@
 // A cap, as its rim and its stem. From here on, (0, 0) is the center of the stem.
 import ./outline { Outline, Rim }
-import ./plane { Bounds, point }
+import ./plane { Bounds, point, read_pair }
 import ./stem { Stem }
 
 // These are in millimeters, and take in the smallest and largest caps that are usually printed.
@@ -21,10 +21,8 @@ pub StemPosition is FromText {
   misfit = "must be two numbers, as in 10,-5"
 
   fn read(text: Str) -> StemPosition? {
-    (first, second) = text.cut(',')
-    right = try first.trim().to_float()
-    up = try (try second).trim().to_float()
-    if right.is_finite() and up.is_finite() { StemPosition { right, up } } else { none }
+    (right, up) = try read_pair(text)
+    StemPosition { right, up }
   }
 }
 

@@ -17,6 +17,14 @@ pub fn floor(x: F64) -> Int { x.floor().to_int() else panic("a measurement isn't
 
 pub fn micrometers(millimeters: F64) -> Int { floor(millimeters * 1000.0 + 0.5) }
 
+// Reads two finite numbers, as in "10,-5".
+pub fn read_pair(text: Str) -> (F64, F64)? {
+  (before, after) = text.cut(',')
+  first = try before.trim().to_float()
+  second = try (try after).trim().to_float()
+  if first.is_finite() and second.is_finite() { (first, second) } else { none }
+}
+
 // Whether the line from a to b meets the one from c to d. A point that's on a line counts as left
 // of it, so a line can't slip between two others where they join.
 pub fn lines_meet(a: Point, b: Point, c: Point, d: Point) -> Bool {

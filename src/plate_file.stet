@@ -1,0 +1,115 @@
+// Reads a plate's file, which describes one cap on each line.
+import cli
+import colors { Color }
+import shlex
+import ./cap { CapSize, Description, Percent, Spacing, StemPosition, StemWidth }
+import ./draft { Degrees }
+import ./footprint { Placement }
+import ./night { Hours }
+import ./outline { Outline }
+import ./plane { point, read_pair }
+import ./print { Opaque }
+import ./underside { Habit }
+
+// All that belongs to one cap, and not to the sheet.
+pub data Recipe {
+  description: Description = Description {},
+  habit: Habit = Habit {},
+  color: Color,
+  hours: Hours,
+}
+
+// `number` counts every line of the file, from 1.
+pub data Line { number: Int, bytes: List<u8> }
+
+const byte_order_mark = "\u{feff}"
+
+// Leaves out the blank lines and the comments.
+pub fn cap_lines(contents: [u8]) -> List<Line> {
+  var lines = List<Line>(), number = 0
+  for line in (contents.strip_prefix(byte_order_mark) else contents).split('\n') {
+    number += 1
+    bytes = line.trim()
+    if not bytes.is_empty() and not bytes.starts_with("#") { lines.push(Line { number, bytes }) }
+  }
+
+  lines
+}
+
+pub data BadLine { reason: Text }
+
+// `defaults` has whatever the line doesn't say.
+pub fn Line.read(self, defaults: Recipe) -> (Placement, Recipe) {
+  text = @bytes.utf8() else fail BadLine { reason: "it isn't UTF-8 text" }
+  words = shlex.split(text) else fail BadLine { reason: "a quote is left open" }
+  options = cli.parse<LineOptions>("sporeprint", words.map(word => word[..])) catch e {
+    fail BadLine { reason: explain(e) }
+  }
+
+  (Placement.new(point(options.at.right, options.at.down), options.turn), options.over(defaults))
+}
+
+fn explain(error: cli.Error) -> Text {
+  match error.reason {
+    :unknown_option => "{error.name} isn't an option for one cap"
+    :help => "--help isn't an option for one cap"
+    :no_operands => "a word isn't an option, or an option's value"
+    else => "{error}".trim_suffix(" (see --help)")
+  }
+}
+
+// The stem's distance from the sheet's top left corner, in millimeters.
+data Position { right: F64, down: F64 }
+
+Position is Shown {
+  fn text(self) -> Text { "{@right},{@down}" }
+}
+
+Position is FromText {
+  misfit = "must be two numbers, as in 70,80"
+
+  fn read(text: Str) -> Position? {
+    (right, down) = try read_pair(text)
+    Position { right, down }
+  }
+}
+
+data LineOptions {
+  at: Position,
+  turn: Degrees = 0,
+  outline: Outline?,
+  size: CapSize?,
+  roughness: Percent?,
+  stem: StemPosition?,
+  stem_width: StemWidth?,
+  pores: Bool,
+  spacing: Spacing?,
+  forking: Percent?,
+  color: Opaque?,
+  hours: Hours?,
+  seed: Int?,
+}
+
+LineOptions is cli.Cli { at as "--at RIGHT,DOWN", outline as "--outline SHAPE" }
+
+fn LineOptions.over(self, defaults: Recipe) -> Recipe {
+  Recipe { description, habit, color, hours } = defaults
+  Recipe {
+    description: Description {
+      outline: @outline else description.outline,
+      size: @size else description.size,
+      roughness: @roughness else description.roughness,
+      stem: @stem else description.stem,
+      stem_width: @stem_width else description.stem_width,
+      seed: @seed else description.seed,
+    },
+    habit: Habit {
+      has_pores: @pores or habit.has_pores,
+      spacing: @spacing else habit.spacing,
+      forking: @forking else habit.forking,
+      seed: @seed else habit.seed,
+    },
+    color: @color else color,
+    hours: @hours else hours,
+  }
+}
