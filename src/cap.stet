@@ -37,6 +37,10 @@ pub data Description {
 
 pub type StemOutsideCap {}
 
+pub StemOutsideCap is Shown {
+  fn text(self) -> LogLine { "--stem is outside the cap" }
+}
+
 pub type Cap { pub readonly rim: Rim, pub readonly stem_radius: F64 }
 
 pub fn Cap.new(description: Description) -> Cap {

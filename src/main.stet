@@ -123,14 +123,12 @@ fn run(options: Options) {
   })
 }
 
-const no_room: LogLine = "nothing has room to grow: try a smaller --stem-width or --spacing"
-
 fn main() -> u8 {
   options = cli.read<Options>("sporeprint") catch e { return cli.report(e) }
   run(options) catch e {
     return match e {
-      cap.StemOutsideCap(_) => io.report(2, "sporeprint: --stem is outside the cap")
-      underside.NothingGrew(_) => io.report(2, "sporeprint: {no_room}")
+      cap.StemOutsideCap(reason) => io.report(2, "sporeprint: {reason}")
+      underside.NothingGrew(reason) => io.report(2, "sporeprint: {reason}")
       SameFile(_) => io.report(2, "sporeprint: --print and --diagram are the same file")
       io.Error(reason) => io.report(1, "sporeprint: {reason}")
     }

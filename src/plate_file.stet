@@ -38,6 +38,10 @@ pub fn cap_lines(contents: [u8]) -> List<Line> {
 
 pub data BadLine { reason: Text }
 
+pub BadLine is Shown {
+  fn text(self) -> Text { @reason }
+}
+
 // `defaults` has whatever the line doesn't say.
 pub fn Line.read(self, defaults: Recipe) -> (Placement, Recipe) {
   text = @bytes.utf8() else fail BadLine { reason: "it isn't UTF-8 text" }

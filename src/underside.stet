@@ -18,6 +18,12 @@ pub data Habit {
 pub type Growth = gills(List<Gill>) | pores(List<Pore>)
 pub type NothingGrew {}
 
+pub NothingGrew is Shown {
+  fn text(self) -> LogLine {
+    "nothing has room to grow: try a smaller --stem-width or --spacing"
+  }
+}
+
 pub type Underside {
   pub readonly cap: Cap,
   pub readonly spacing: Spacing,

@@ -1,0 +1,72 @@
+// Lays out several caps on one sheet, or says which lines are at fault.
+import colors { Color }
+import ./cap { Cap }
+import ./footprint { Footprint }
+import ./night { Hours }
+import ./plane { Point }
+import ./plate_file { Line, Recipe, cap_lines }
+import ./underside { Underside }
+
+const most_caps = 100
+
+// The underside is grown as it would be alone, and knows nothing of its place on the sheet.
+pub data PlacedCap {
+  line: Int,
+  footprint: Footprint,
+  underside: Underside,
+  color: Color,
+  hours: Hours,
+  seed: Int,
+}
+
+// `size` is the sheet's, in millimeters.
+pub type Plate { pub readonly size: Point, pub readonly caps: List<PlacedCap> }
+
+pub data Refused { messages: List<Text> }
+
+pub fn Plate.lay_out(contents: [u8], defaults: Recipe, size: Point) -> Plate {
+  lines = cap_lines(contents)
+  if lines.is_empty() { fail Refused { messages: ["the plate has no caps"] } }
+  if lines.get(most_caps) is some(extra) {
+    fail Refused { messages: ["line {extra.number}: a plate has at most {most_caps} caps"] }
+  }
+
+  var layout = Layout { size }, messages = List<Text>()
+  for line in lines {
+    layout.add(line, defaults) catch e { messages.push("line {line.number}: {e}") }
+  }
+
+  if not messages.is_empty() { fail Refused { messages } }
+  Plate { size, caps: take layout.caps }
+}
+
+// `tried` also has the caps that were refused once they were on the sheet, so that every line
+// that overlaps another is named.
+type Layout { size: Point, caps: List<PlacedCap> = [], tried: List<Tried> = [] }
+type Tried { line: Int, footprint: Footprint }
+
+type Misplaced = off_sheet | overlapping(List<Int>)
+
+Misplaced is Shown {
+  fn text(self) -> Text {
+    match self {
+      :off_sheet => "the cap's rim or stem goes past the edge of the sheet"
+      :overlapping(lines) => "the cap overlaps " + lines.map(line => "line {line}").join(" and ")
+    }
+  }
+}
+
+fn Layout.add(edit self, line: Line, defaults: Recipe) {
+  (placement, recipe) = line.read(defaults)
+  Recipe { description, habit, color, hours } = recipe
+  footprint = Footprint.new(Cap.new(description), placement)
+  if not footprint.fits(@size) { fail Misplaced.off_sheet }
+
+  in_the_way = @tried.filter(other => other.footprint.overlaps(footprint)).map(other => other.line)
+  @tried.push(Tried { line: line.number, footprint })
+  if not in_the_way.is_empty() { fail Misplaced.overlapping(in_the_way) }
+
+  // Growing comes last, so that there's never more to grow than would fill the sheet.
+  underside = Underside.grow(footprint.cap, habit)
+  @caps.push(PlacedCap { line: line.number, footprint, underside, color, hours, seed: habit.seed })
+}
