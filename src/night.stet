@@ -36,24 +36,41 @@ proof fn floor_keeps_order(low: F64, high: F64) {
 // The spores that a pixel under full, ripe gills gets in an hour.
 const spores_per_pixel_hour = 1.2
 
+// A rate is the number of spores that are released in this many minutes.
+const rate_minutes = 1_000_000
+type Rate = Int where 1 <= it <= 1_000_000_000 * rate_minutes
+
 pub type Night {
   underside: read Underside,
   air: Air,
   pub readonly sheet: Sheet,
-  pub readonly spores_per_minute: u32,
+  rate: Rate,
   seed: Int,
 }
 
-// A larger picture gets more and finer spores, so that its tone is the same.
+// A cap that has the sheet to itself sheds a whole number of spores each minute.
 pub fn Night.new(underside: Underside, draft: Draft, sheet: Sheet, seed: Int) -> Night {
-  // Each face dusts a strip that's about half the spacing wide.
-  pixels = underside.faces.area() * underside.spacing / 2.0 / (sheet.pixel_size * sheet.pixel_size)
-  spores_per_minute = u32(floor(pixels * spores_per_pixel_hour / 60.0) + 1)
-  Night { underside, air: Air.new(draft, underside.cap, seed), sheet, spores_per_minute, seed }
+  rate = (floor(spores_per_minute(underside, sheet)) + 1) * rate_minutes
+  Night { underside, air: Air.new(draft, underside.cap, seed), sheet, rate, seed }
 }
 
+// On a plate, a cap may cover so few pixels that rounding up to whole spores would darken it.
+pub fn Night.on_plate(underside: Underside, draft: Draft, sheet: Sheet, seed: Int) -> Night {
+  rate = floor(spores_per_minute(underside, sheet) * F64(rate_minutes)) + 1
+  Night { ..Night.new(underside, draft, sheet, seed), rate }
+}
+
+// A larger picture gets more and finer spores, so that its tone is the same.
+fn spores_per_minute(underside: Underside, sheet: Sheet) -> F64 {
+  // Each face dusts a strip that's about half the spacing wide.
+  pixels = underside.faces.area() * underside.spacing / 2.0 / (sheet.pixel_size * sheet.pixel_size)
+  pixels * spores_per_pixel_hour / 60.0
+}
+
+pub fn Night.released(self, minutes: Minutes) -> Size { minutes * @rate / rate_minutes }
+
 // Returns where a spore comes to rest, or none if it sticks to the side of the stem.
-fn Night.landing(self, spore: Size) -> Point? {
+pub fn Night.landing(self, spore: Size) -> Point? {
   // The streams with small numbers grow the cap.
   var rng = random.stream(@seed, spore + 100)
   release = @underside.faces.release(rng.float(), rng.below(1001))
@@ -63,7 +80,7 @@ fn Night.landing(self, spore: Size) -> Point? {
   shot = release.throw * (0.2 + 0.8 * rng.float() * rng.float().sqrt().sqrt())
   waver = @underside.spacing * if rng.chance(0.09) { 2.5 * rng.float() } else { 0.035 }
   falling = release.place() + shot + point(rng.normal(), rng.normal()) * waver
-  place = @air.carry(falling, spore / @spores_per_minute, edit rng)
+  place = @air.carry(falling, spore * rate_minutes / @rate, edit rng)
   if place.length() > @underside.cap.stem_radius { place } else { none }
 }
 
@@ -75,12 +92,11 @@ pub fn Night.deposit(self, minutes: Minutes) -> List<u32> {
   // It has every spore that was released in that time and landed, and no others.
   claim result.size == @sheet.columns * @sheet.rows
   claim every pixel in 0..result.size {
-    result[pixel]
-      == range_list(0, minutes * @spores_per_minute).count(spore => @pixel_hit(spore) == pixel)
+    result[pixel] == range_list(0, @released(minutes)).count(spore => @pixel_hit(spore) == pixel)
   }
 
   var counts = List.filled(@sheet.columns * @sheet.rows, u32(0))
-  for spore in 0..minutes * @spores_per_minute {
+  for spore in 0..@released(minutes) {
     invariant every pixel in 0..counts.size {
       counts[pixel] == range_list(0, spore).count(earlier => @pixel_hit(earlier) == pixel)
     }

@@ -21,7 +21,7 @@ test "nearly every spore reaches the paper, and none lands under the stem" {
   underside = Underside.grow(Cap.new(Description {}), Habit {})
   draft = Draft { strength: each(0, 100) }
   night = Night.new(underside, draft, Sheet.under(underside.cap, draft, 200), 1)
-  released = 120 * Int(night.spores_per_minute)
+  released = night.released(120)
   least_percent = if draft.strength == 0 { 99 } else { 90 }
   expect released * least_percent / 100 < night.deposit(120).sum(count => Int(count)) <= released
   expect night.deposit(0).all(count => count == 0)
@@ -60,4 +60,14 @@ test "a split in the rim leaves no pale line across the rest of the print" {
   })
 
   expect strips[1] * 100 > min(strips[0], strips[2]) * 80
+}
+
+test "on a plate, a cap sheds as much for its area however few pixels it covers" {
+  underside = Underside.grow(Cap.new(Description { size: 10 }), Habit {})
+  own_sheet = Sheet.under(underside.cap, Draft {}, 6000)
+  alone = Night.new(underside, Draft {}, own_sheet, 1).released(600)
+  pixel_size = each(0.1, 1.0, 4.0, 20.0)
+  on_plate = Night.on_plate(underside, Draft {}, Sheet { ..own_sheet, pixel_size }, 1).released(600)
+  expected = F64(alone) * (own_sheet.pixel_size / pixel_size).powi(2)
+  expect (F64(on_plate) - expected).abs() < 1.0 + expected * 1e-4
 }
