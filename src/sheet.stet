@@ -27,6 +27,17 @@ pub fn Sheet.under(cap: Cap, draft: Draft, pixels: Pixels) -> Sheet {
   Sheet { corner, pixel_size, columns, rows }
 }
 
+// A plate's sheet, whose top left corner is (0, 0), and has `pixels` along its longer side.
+pub fn Sheet.of_size(size: Point, pixels: Pixels) -> Sheet {
+  longer_side = size.max_abs_component()
+  Sheet {
+    corner: point(0, 0),
+    pixel_size: longer_side / F64(pixels),
+    columns: floor(size.x * F64(pixels) / longer_side + 0.5),
+    rows: floor(size.y * F64(pixels) / longer_side + 0.5),
+  }
+}
+
 pub fn Sheet.size(self) -> Point { point(F64(@columns), F64(@rows)) * @pixel_size }
 
 // Returns the index of the pixel at a place, counting row by row, or none if it's off the sheet.
@@ -41,4 +52,17 @@ test "pixels are counted row by row from the top left" {
   sheet = Sheet { corner: point(-2, -1), pixel_size: 0.5, columns: 8, rows: 4 }
   expect sheet.pixel_at(point(-2, -1)) == 0 and sheet.pixel_at(point(-1.4, 0.1)) == 17
   expect sheet.pixel_at(each(point(-2.1, 0), point(2, 0), point(0, -1.1), point(0, 1))) is none
+}
+
+test "a plate's shorter side is rounded to the nearest pixel" {
+  (size, pixels, expected) = each(
+    (point(210, 297), 1600, (1131, 1600)),
+    (point(297, 210), 301, (301, 213)),
+    (point(200, 101), 100, (100, 51)),
+    (point(20, 1000), 50, (1, 50)),
+    (point(333.3, 333.3), 6000, (6000, 6000)),
+  )
+  sheet = Sheet.of_size(size, pixels)
+  expect (sheet.columns, sheet.rows) == expected
+  expect sheet.size().max_abs_component().is_near(size.max_abs_component(), 1e-9)
 }
