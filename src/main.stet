@@ -112,7 +112,7 @@ fn run(options: Options) {
 
   fall = Night.new(grown, breeze, paper, options.seed)
   spore_color: Color = options.color else print.rust_brown
-  paper_color: Color = options.paper else print.paper_for(spore_color)
+  paper_color: Color = options.paper else print.paper_for([spore_color])
   picture = print.after(fall, options.hours, spore_color, paper_color)
   drawing = diagram.draw(grown, paper)
   save_after(print_path, picture, () => {

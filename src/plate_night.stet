@@ -19,6 +19,14 @@ pub fn Dust.add(edit self, color: Color) {
   @blue += color.blue()
 }
 
+// The spores' colors, mixed in proportion to their numbers, or none if there are no spores.
+pub fn Dust.color(self) -> Color? {
+  if @spores == 0 { return none }
+  colors.rgb(mean(@red, @spores), mean(@green, @spores), mean(@blue, @spores))
+}
+
+fn mean(sum: Int, count: Int) -> u8 { u8((sum + count / 2) / count) }
+
 // Returns the dust on each pixel, row by row.
 pub fn deposit(plate: Plate, draft: Draft, sheet: Sheet) -> List<Dust> {
   stems = plate.caps.map(cap => Patch.under(cap))

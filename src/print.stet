@@ -5,6 +5,7 @@ import colors { Color }
 import ./night {
   Hours, Night, longer_night_keeps_every_spore, minutes_in, more_hours_are_no_fewer_minutes,
 }
+import ./plate_night { Dust }
 import ./sheet { Sheet }
 
 pub type Opaque = Color where it.alpha() == 255, "can't be transparent"
@@ -14,8 +15,8 @@ const cream = colors.rgb(0xf6, 0xf1, 0xe6)
 const charcoal = colors.rgb(0x16, 0x15, 0x18)
 
 // Pale spores only show on dark paper.
-pub fn paper_for(spores: Color) -> Color {
-  if spores.to_oklab().0 > 0.68 { charcoal } else { cream }
+pub fn paper_for(spores: [Color]) -> Color {
+  if spores.all(color => color.to_oklab().0 > 0.68) { charcoal } else { cream }
 }
 
 // Each spore hides this share of the paper that still shows in its pixel. It's fixed, and not
@@ -65,6 +66,19 @@ fn develop(sheet: Sheet, counts: [u32], spores: Color, paper: Color) -> List<u8>
 // The picture that's left when the cap has rested for this long.
 pub fn after(night: Night, hours: Hours, spores: Color, paper: Color) -> List<u8> {
   develop(night.sheet, night.deposit(minutes_in(hours)), spores, paper)
+}
+
+// The picture of a plate. `dust` has what lies on each pixel of the sheet.
+pub fn of_dust(sheet: Sheet, dust: [Dust], paper: Color) -> List<u8> {
+  require dust.size == sheet.columns * sheet.rows
+
+  var picture = header(sheet).into_bytes()
+  picture.reserve(dust.size * 3)
+  for here in dust {
+    picture.extend(shade(here.spores, here.color() else paper, paper))
+  }
+
+  picture
 }
 
 // A longer night has the same frame, and no pixel's red, green or blue fades back toward the paper.

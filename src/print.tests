@@ -20,5 +20,38 @@ test "the table of shares is long enough to hide any paper" {
   expect blend(255, 0, paper_showing[most_spores_seen]) == 255
 }
 
-expect paper_for(rust_brown) == cream
-expect paper_for(colors.rgb(255, 255, 240)) == charcoal
+expect paper_for([rust_brown]) == cream
+expect paper_for([colors.rgb(255, 255, 240)]) == charcoal
+expect paper_for([colors.rgb(255, 255, 240), colors.rgb(230, 230, 250)]) == charcoal
+expect paper_for([colors.rgb(255, 255, 240), rust_brown]) == cream
+
+const one_pixel = Sheet { corner: point(0, 0), pixel_size: 1, columns: 1, rows: 1 }
+
+fn color_of(channels: [u8; 3]) -> Color { colors.rgb(channels[0], channels[1], channels[2]) }
+
+test "a plate's spores of one color print as they do alone" (
+  count: u8,
+  spores: [u8; 3],
+  paper: [u8; 3],
+) {
+  var dust = Dust {}
+  for _ in 0..count { dust.add(color_of(spores)) }
+  expect of_dust(one_pixel, [dust], color_of(paper))
+    == develop(one_pixel, [u32(count)], color_of(spores), color_of(paper))
+}
+
+test "mixed spores hide as much paper as one color would, and mix by their numbers" (
+  spores: List<[u8; 3]>,
+  paper: [u8; 3],
+) {
+  if spores.is_empty() { return }
+
+  var dust = Dust {}
+  for spore in spores { dust.add(color_of(spore)) }
+  pixel = of_dust(one_pixel, [dust], color_of(paper)).last_items(3)
+  showing = 0.83.powi(spores.size)
+  for channel in 0..3 {
+    mix = spores.sum(spore => F64(spore[channel])) / F64(spores.size)
+    expect F64(pixel[channel]).is_near(mix * (1.0 - showing) + F64(paper[channel]) * showing, 1.0)
+  }
+}
