@@ -1,7 +1,8 @@
+import colors
 import ./cap { Cap, CapSize, Description, Percent }
-import ./draft { Draft }
 import ./outline { Radius }
 import ./overlay { Diagram }
+import ./plate_file { Recipe }
 import ./sheet { Pixels }
 import ./specimens { Specimen }
 import ./underside { Habit, NothingGrew }
@@ -18,8 +19,8 @@ test "the diagram has each gill or pore that sheds, and no others" (specimen: Sp
   expect drawn.map(line => "{line}").sorted() == expected.sorted()
 }
 
-fn expect_true_scale_bar(svg: Str) {
-  drawn = Diagram.read(svg) else panic("the diagram has no frame or no scale")
+fn expect_true_scale_bar(svg: Str, prefix: Str = "") {
+  drawn = Diagram.read(svg, prefix) else panic("the diagram has no frame or no scale")
   [start, end] = drawn.scale_bar else panic("the bar isn't one line")
   expect svg.contains(">{(end - start).length().round()} mm<")
   for at in [start, end] {
@@ -48,4 +49,61 @@ test "the scale bar is whole and true to its label on any sheet" (
       expect_true_scale_bar(draw(underside, Sheet.under(cap, Draft { strength, toward }, pixels)))
     }
   }
+}
+
+fn laid_out(contents: Str, size: Point) -> Plate {
+  Plate.lay_out(contents, Recipe { color: colors.rgb(0, 0, 0), hours: 1 }, size)
+}
+
+const three_caps = """
+  # Three caps
+  --at 500,400 --size 150 --spacing 5
+
+  --at 20.25,30 --turn -12.5 --size 8 --spacing 0.4 --outline fan
+  --at 900,100 --size 20 --pores
+  """
+
+test "each cap of a plate is a group that holds its own diagram's parts, with its own pens" {
+  plate = laid_out(three_caps, point(1000, 600))
+  svg = draw_plate(plate, Sheet.of_size(plate.size, 100))
+  (index, name, transform) = each(
+    (0, "line-2", "translate(500 400) rotate(0)"),
+    (1, "line-4", "translate(20.25 30) rotate(-12.5)"),
+    (2, "line-5", "translate(900 100) rotate(0)"),
+  )
+  underside = plate.caps[index].underside
+  own = draw(underside, Sheet.under(underside.cap, Draft {}, 100)).lines().map(line => "{line}")
+  parts = own[3..own.size - 5].join("\n").replace(` id="`, " id=\"{name}-")
+  expect parts.contains("{name}-cap") and parts.contains("{name}-stem")
+  expect svg.contains("<g id=\"{name}\" transform=\"{transform}\">\n{parts}\n</g>")
+}
+
+test "a plate's diagram has one scale bar, and uses no name twice" {
+  plate = laid_out(three_caps, point(1000, 600))
+  svg = draw_plate(plate, Sheet.of_size(plate.size, 100))
+  names = svg.split_text(` id="`).map(rest => "{rest.cut('"').0}")[1..].sorted()
+  expect names.size == 18 and Set.of(names).size == 18
+  expect names.has("scale") and svg.count(" mm<") == 1
+}
+
+type Side = F64 where 20.0 <= it <= 1000.0
+
+test "a plate's scale bar and its label are whole on any sheet" (side: Side, pixels: Pixels) {
+  plate = laid_out("--at 10,10 --size 5", point(20, 20))
+  for other in [20.0, 297.0, 1000.0] {
+    for size in [point(side, other), point(other, side)] {
+      sheet = Sheet.of_size(size, pixels)
+      svg = draw_plate(plate, sheet)
+      expect_true_scale_bar(svg, "line-1-")
+
+      // No letter is wider or taller than the font's size.
+      font = attribute(svg, `font-size="`)
+      expect attribute(svg, `<text x="`) + 5.0 * font <= sheet.size().x
+      expect attribute(svg.cut_text("<text").1 else "", ` y="`) >= font
+    }
+  }
+}
+
+fn attribute(svg: Str, opening: Str) -> F64 {
+  (svg.cut_text(opening).1 else "").cut('"').0.to_float() else panic("there's no such number")
 }

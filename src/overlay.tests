@@ -23,15 +23,16 @@ pub data Diagram {
   scale_bar: List<Point>,
 }
 
-pub fn Diagram.read(svg: Str) -> Diagram? {
+// On a plate, it reads the cap whose parts' names begin with `prefix`, in that cap's own frame.
+pub fn Diagram.read(svg: Str, prefix: Str = "") -> Diagram? {
   [left, top, width, height] = between(svg, `viewBox="`, `"`).words().map(number) else return none
   Diagram {
     corner: point(left, top),
     size: point(width, height),
-    rim: points(between(svg, `<path id="cap" d="M`, "Z")),
-    stem_radius: number(between(svg, `<circle id="stem" r="`, `"`)),
-    gills: ["full", "short", "fork"].flat_map(kind => paths_in(svg, "{kind}-gills")),
-    pores: paths_in(svg, "pores"),
+    rim: points(between(svg, "<path id=\"{prefix}cap\" d=\"M", "Z")),
+    stem_radius: number(between(svg, "<circle id=\"{prefix}stem\" r=\"", `"`)),
+    gills: ["full", "short", "fork"].flat_map(kind => paths_in(svg, "{prefix}{kind}-gills")),
+    pores: paths_in(svg, "{prefix}pores"),
     scale_bar: try paths_in(svg, "scale").first(),
   }
 }
