@@ -3,7 +3,7 @@ import ./cap { Cap, CapSize, Description, Percent }
 import ./outline { Radius }
 import ./overlay { Diagram }
 import ./plate_file { Recipe }
-import ./sheet { Pixels }
+import ./sheet { Pixels, Side }
 import ./specimens { Specimen }
 import ./underside { Habit, NothingGrew }
 
@@ -85,8 +85,6 @@ test "a plate's diagram has one scale bar, and uses no name twice" {
   expect names.size == 18 and Set.of(names).size == 18
   expect names.has("scale") and svg.count(" mm<") == 1
 }
-
-type Side = F64 where 20.0 <= it <= 1000.0
 
 test "a plate's scale bar and its label are whole on any sheet" (side: Side, pixels: Pixels) {
   plate = laid_out("--at 10,10 --size 5", point(20, 20))

@@ -1,16 +1,21 @@
-// The command line: reads the description of a cap, and saves its pictures.
+// The command line: reads the description of a cap or a plate of them, and saves its pictures.
 import cli
 import colors { Color }
 import file_changes
 import file_details
 import io
+import system
 import ./cap { Cap, CapSize, Description, Percent, Spacing, StemPosition, StemWidth }
 import ./diagram
 import ./draft { Degrees, Draft }
 import ./night { Hours, Night }
 import ./outline { Outline }
+import ./plane { point }
+import ./plate { Plate }
+import ./plate_file { Recipe }
+import ./plate_night
 import ./print { Opaque }
-import ./sheet { Pixels, Sheet }
+import ./sheet { Pixels, Sheet, SheetSize }
 import ./underside { Habit, Underside }
 
 // Grows the underside of an imaginary mushroom cap, and saves a diagram of it and its spore print.
@@ -33,7 +38,10 @@ data Options {
   pixels: Pixels = 1600,       // the longer side of the pictures
   print: cli.File?,            // where to save the print (default: print.ppm)
   diagram: cli.File?,          // where to save the diagram (default: underside.svg)
-}
+  // lay out several caps, one to a line, as in: --at RIGHT,DOWN --turn DEGREES --size 90
+  plate: cli.File?,
+  sheet: SheetSize?,  // the plate's size in millimeters (default: 210,297)
+} where sheet is none or plate is not none, "--sheet needs --plate"
 
 Options is cli.Cli {
   outline as "--outline SHAPE"
@@ -47,6 +55,7 @@ Options is cli.Cli {
   paper as "--paper COLOR"
   draft as "--draft PERCENT"
   draft_toward as "--draft-toward DEGREES"
+  sheet as "--sheet WIDTH,HEIGHT"
 }
 
 fn Options.description(self) -> Description {
@@ -64,7 +73,19 @@ fn Options.habit(self) -> Habit {
   Habit { has_pores: @pores, spacing: @spacing, forking: @forking, seed: @seed }
 }
 
+fn Options.spore_color(self) -> Color { @color else print.rust_brown }
+fn Options.breeze(self) -> Draft { Draft { strength: @draft, toward: @draft_toward } }
+
+fn Options.print_path(self) -> Path {
+  if @print is some(file) { file.path() } else { "print.ppm" }
+}
+
+fn Options.diagram_path(self) -> Path {
+  if @diagram is some(file) { file.path() } else { "underside.svg" }
+}
+
 type SameFile {}
+type OverPlate {}
 
 // Whether two paths lead to one file, or would once it was made.
 fn is_one_file(first: Path, second: Path) -> Bool {
@@ -103,33 +124,60 @@ fn run(options: Options) {
   claim never uses files except [files.read, io.save_or_print, save_after]
 
   grown = Underside.grow(Cap.new(options.description()), options.habit())
-  breeze = Draft { strength: options.draft, toward: options.draft_toward }
-  paper = Sheet.under(grown.cap, breeze, options.pixels)
-  print_path: Path = if options.print is some(file) { file.path() } else { "print.ppm" }
-  diagram_path: Path = if options.diagram is some(file) { file.path() } else { "underside.svg" }
+  paper = Sheet.under(grown.cap, options.breeze(), options.pixels)
+  if is_one_file(options.print_path(), options.diagram_path()) { fail SameFile {} }
 
-  if is_one_file(print_path, diagram_path) { fail SameFile {} }
+  fall = Night.new(grown, options.breeze(), paper, options.seed)
+  paper_color: Color = options.paper else print.paper_for([options.spore_color()])
+  picture = print.after(fall, options.hours, options.spore_color(), paper_color)
+  save_both(options, picture, diagram.draw(grown, paper))
+}
 
-  fall = Night.new(grown, breeze, paper, options.seed)
-  spore_color: Color = options.color else print.rust_brown
-  paper_color: Color = options.paper else print.paper_for([spore_color])
-  picture = print.after(fall, options.hours, spore_color, paper_color)
-  drawing = diagram.draw(grown, paper)
-  save_after(print_path, picture, () => {
-    io.save_or_print(diagram_path, add => add(drawing))
+fn run_plate(options: Options, plate_path: Path) {
+  contents = io.read(plate_path)
+  if is_one_file(options.print_path(), plate_path) { fail OverPlate {} }
+  if is_one_file(options.diagram_path(), plate_path) { fail OverPlate {} }
+  if is_one_file(options.print_path(), options.diagram_path()) { fail SameFile {} }
+
+  defaults = Recipe {
+    description: options.description(),
+    habit: options.habit(),
+    color: options.spore_color(),
+    hours: options.hours,
+  }
+
+  size = options.sheet else SheetSize { width: 210, height: 297 }
+  laid_out = Plate.lay_out(contents, defaults, point(size.width, size.height))
+  paper = Sheet.of_size(laid_out.size, options.pixels)
+  paper_color: Color = options.paper else print.paper_for(laid_out.caps.map(each => each.color))
+  picture =
+    print.of_dust(paper, plate_night.deposit(laid_out, options.breeze(), paper), paper_color)
+  save_both(options, picture, diagram.draw_plate(laid_out, paper))
+}
+
+fn save_both(options: Options, picture: [u8], drawing: Str) {
+  save_after(options.print_path(), picture, () => {
+    io.save_or_print(options.diagram_path(), add => add(drawing))
 
     // On a disk that ignores case, two spellings only show as one file once it exists.
-    if is_one_file(print_path, diagram_path) { fail SameFile {} }
+    if is_one_file(options.print_path(), options.diagram_path()) { fail SameFile {} }
   })
 }
 
 fn main() -> u8 {
   options = cli.read<Options>("sporeprint") catch e { return cli.report(e) }
-  run(options) catch e {
+  {
+    if options.plate is some(file) { run_plate(options, file.path()) } else { run(options) }
+  } catch e {
     return match e {
       cap.StemOutsideCap(reason) => io.report(2, "sporeprint: {reason}")
       underside.NothingGrew(reason) => io.report(2, "sporeprint: {reason}")
       SameFile(_) => io.report(2, "sporeprint: --print and --diagram are the same file")
+      OverPlate(_) => io.report(2, "sporeprint: a picture would be saved over the plate's file")
+      plate.Refused(refused) => {
+        for message in refused.messages { Log.line("sporeprint: {system.unquoted_line(message)}") }
+        2
+      }
       io.Error(reason) => io.report(1, "sporeprint: {reason}")
     }
   }

@@ -1,9 +1,11 @@
 // These tests run the real main on a simulated machine.
 import codec
 import sha256
-import server/scenarios { CommandResult, main_host, read_file, read_file_bytes, run_command }
+import server/scenarios {
+  CommandResult, main_host, read_file, read_file_bytes, run_command, write_file,
+}
 import ./overlay { Diagram, Overlay, Print, Tone }
-import ./plane { bearing, point }
+import ./plane { bearing }
 import ./ruler { is_inside_polygon }
 import ./specimens { Specimen }
 
@@ -371,5 +373,137 @@ test "a bad name for one picture leaves the other alone" with scenarios {
     earlier = saved_pair()
     expect run_command("{small_cap} --pixels 50 --seed 2 {bad_option}").exit_code == 1
     expect saved_pair() == earlier
+  })
+}
+
+fn run_on_plate(contents: Str, arguments: Str) -> CommandResult {
+  write_file("plate.txt", contents)
+  run_command("--plate plate.txt {arguments}")
+}
+
+const woodland = """
+  # Woodland
+  --at 70,80 --size 90 --color '#b5761a'
+
+  --at 140,200 --outline fan --turn 30 --hours 6
+  --at 50,240 --size 50 --pores --color "rgb(90, 80, 32)" --seed 4
+  --at 160,50 --size 20 --spacing 0.6 --color #402030
+
+  """
+
+test "a plate is A4 by default, in both pictures, whatever the draft" with scenarios {
+  with_tool(() => {
+    expect run_on_plate(woodland, "--draft 40 --hours 8 --pixels 300") == CommandResult {}
+    (picture, svg) = saved_pair()
+    expect picture.columns == 212 and picture.rows == 300
+    expect svg.contains(`width="212" height="300" viewBox="0.000 0.000 209.880 297.000"`)
+    expect (List.filled_by(8, line => line)).filter(line => svg.contains("<g id=\"line-{line}\" "))
+      == [2, 4, 5, 6]
+  })
+}
+
+const small_sheet = "--sheet 100,100 --roughness 0 --pixels 100"
+
+test "a plate is refused just where its caps overlap or leave the sheet" with scenarios {
+  overlap = refusal("line 2: the cap overlaps line 1")
+  in_notch = "--at 76,35 --size 8 --spacing 0.5\n"
+  (contents, defaults, expected) = each(
+    ("--at 30,30\n--at 59,59\n", "--size 40", CommandResult {}),
+    ("--at 30,30\n--at 58,58\n", "--size 40", overlap),
+    ("--at 50,50 --outline {bitten} --turn 90\n{in_notch}", "", CommandResult {}),
+    ("--at 50,50 --outline {bitten} --turn -90\n{in_notch}", "", overlap),
+    (
+      "--at 96,50 --size 40 --stem 18,0 --stem-width 10\n",
+      "",
+      refusal("line 1: the cap's rim or stem goes past the edge of the sheet"),
+    ),
+    (
+      "# Two caps\n\n--at 25,25\n--at 70,70 --draft 20\n",
+      "--size 30",
+      refusal("line 4: --draft isn't an option for one cap"),
+    ),
+    (
+      "--at 5\n--at 6,6 --help",
+      "",
+      refusal(
+        "line 1: --at must be two numbers, as in 70,80\nsporeprint: line 2: --help isn't an option for one cap"
+      ),
+    ),
+    ("", "", refusal("the plate has no caps")),
+  )
+  with_tool(() => {
+    expect run_on_plate(contents, "{small_sheet} {defaults}") == expected
+    for name in ["print.ppm", "underside.svg"] {
+      expect (read_file_bytes(name) is none) == (expected.exit_code == 2)
+    }
+  })
+}
+
+test "no picture is saved over the plate's file, or over the other" with scenarios {
+  over_plate = refusal("a picture would be saved over the plate's file")
+  (name, arguments, expected) = each(
+    ("plate.txt", "--diagram plate.txt", over_plate),
+    ("plate.txt", "--print ./plate.txt", over_plate),
+    ("print.ppm", "", over_plate),
+    ("underside.svg", "", over_plate),
+    ("plate.txt", "--diagram print.ppm", refusal("--print and --diagram are the same file")),
+  )
+  with_tool(() => {
+    write_file(name, "--at 50,50\n")
+    expect run_command("--plate {name} {small_sheet} {arguments}") == expected
+    expect saved(name) == "--at 50,50\n"
+    for other in ["print.ppm", "underside.svg"] {
+      expect other == name or read_file_bytes(other) is none
+    }
+  })
+}
+
+test "a plate that can't be read is reported" with scenarios {
+  with_tool(() => {
+    expect run_command("--plate missing.txt") == CommandResult {
+      exit_code: 1,
+      stderr: "sporeprint: \"missing.txt\": no such file or folder\n",
+    }
+  })
+}
+
+test "a sheet needs a plate, and a place needs a line" with scenarios {
+  with_tool(() => {
+    expect run_command("--sheet 210,297") == refusal("--sheet needs --plate (see --help)")
+    for arguments in [
+      "--sheet 19.9,100", "--sheet 100,1000.1", "--sheet 100", "--at 9,9", "--turn 9",
+    ] {
+      expect run_on_plate("--at 9,9 --size 5", arguments).exit_code == 2
+    }
+
+    expect read_file("underside.svg") is none
+    expect run_on_plate("--at 9,9 --size 5", "--sheet 20,1000 --pixels 50") == CommandResult {}
+  })
+}
+
+test "the command line's options are each line's defaults, and no more" with scenarios {
+  options = "--outline kidney --size 30 --roughness 70 --stem 3,4 --stem-width 2 --spacing 2 "
+    + "--color teal --hours 3 --seed 9 {each("--pores", "--forking 90")}"
+  others = "--outline oval --size 9 --roughness 1 --stem 0,0 --stem-width 1 --spacing 1 "
+    + "--color white --hours 1 --seed 2 --forking 1"
+  with_tool(() => {
+    air = "--sheet 60,50 --pixels 60 --draft 50"
+    expect run_on_plate("--at 30,25", "{air} {options}") == CommandResult {}
+    expected = saved_pair()
+    expect run_on_plate("--at 30,25 {options}", "{air} {others}") == CommandResult {}
+    expect saved_pair() == expected
+  })
+}
+
+test "a plate's paper is dark only if all its spores are pale" with scenarios {
+  (second, arguments, red) = each(
+    ("--color ivory", "", 0x16),
+    ("--color black --hours 0", "", 0xf6),
+    ("", "--paper #204060", 0x20),
+  )
+  with_tool(() => {
+    settings = "{small_sheet} --size 20 --color white {arguments}"
+    expect run_on_plate("--at 30,30\n--at 70,70 {second}", settings) == CommandResult {}
+    expect saved_print().channels[0] == red
   })
 }

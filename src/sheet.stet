@@ -1,9 +1,25 @@
 // The sheet of paper. The print and the diagram share it, so that one can be laid over the other.
 import ./cap { Cap }
 import ./draft { Draft }
-import ./plane { Bounds, Point, floor, point }
+import ./plane { Bounds, Point, floor, point, read_pair }
 
 pub type Pixels = Int where 50 <= it <= 6000, "must be from 50 to 6000"
+
+pub type Side = F64 where 20.0 <= it <= 1000.0  // in millimeters
+pub data SheetSize { width: Side, height: Side }
+
+pub SheetSize is Shown {
+  fn text(self) -> Text { "{@width},{@height}" }
+}
+
+pub SheetSize is FromText {
+  misfit = "must be two numbers from 20 to 1000, as in 210,297"
+
+  fn read(text: Str) -> SheetSize? {
+    (width, height) = try read_pair(text)
+    SheetSize { width: try Side.of(width), height: try Side.of(height) }
+  }
+}
 
 pub data Sheet {
   corner: Point,  // the top left one
