@@ -507,3 +507,43 @@ test "a plate's paper is dark only if all its spores are pale" with scenarios {
     expect saved_print().channels[0] == red
   })
 }
+
+test "a plate's spores lie where its diagram has each cap's gills or pores" with scenarios {
+  set_time_limit(120s)
+  contents = "--at 35,40 --turn 75 {lopsided_caps[0]}\n--at 95,45 --turn -140 --outline fan --pores"
+  with_tool(() => {
+    settings = "--size 45 --spacing 3 --sheet 130,90 --pixels 800 --color black --paper white"
+    expect run_on_plate(contents, settings) == CommandResult {}
+    var share_inside = 0.0
+    for line in 1..=2 {
+      drawn = Diagram.read_line(saved("underside.svg"), line) else panic("the cap isn't drawn")
+      both = Overlay { print: saved_print(), diagram: drawn }
+      tones = both.tones(3)
+      expect tones.size > 30 and tones.all(tone => tone.shed > 0.0) and contrast(tones) > 3.0
+      share_inside += both.share_of_ink(place => is_inside_polygon(drawn.rim, place))
+    }
+
+    expect share_inside > 0.95
+  })
+}
+
+// The paper that the saved print of black on white has hidden, in square millimeters.
+fn hidden_paper(prefix: Str) -> F64 {
+  drawn = Diagram.read(saved("underside.svg"), prefix) else panic("the diagram has no frame")
+  both = Overlay { print: saved_print(), diagram: drawn }
+  hidden = both.print.channels.sum(channel => F64(255 - channel)) / (255.0 * 3.0)
+  hidden * both.pixel_size().x * both.pixel_size().y
+}
+
+test "a cap hides as much paper on a plate as alone, beside a larger one" with scenarios {
+  set_time_limit(120s)
+  small = "--size 20 --roughness 0 --hours {each(2, 10)} --color black {each("", "--pores")}"
+  with_tool(() => {
+    // Both have four pixels to a millimeter.
+    expect run_command("{small} --paper white --pixels 104") == CommandResult {}
+    alone = hidden_paper("")
+    contents = "--at 20,30 --turn 40 {small}\n--at 90,45 --hours 0"
+    expect run_on_plate(contents, "--sheet 140,90 --paper white --pixels 560") == CommandResult {}
+    expect hidden_paper("line-1-").is_near(alone, alone * 0.02)
+  })
+}

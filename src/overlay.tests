@@ -37,6 +37,26 @@ pub fn Diagram.read(svg: Str, prefix: Str = "") -> Diagram? {
   }
 }
 
+// Reads the cap of a plate's line, and moves it onto the sheet as its group's transform says.
+pub fn Diagram.read_line(svg: Str, line: Int) -> Diagram? {
+  drawn = try Diagram.read(svg, "line-{line}-")
+  transform = between(svg, "<g id=\"line-{line}\" transform=\"", `"`)
+  [right, down] = between(transform, "translate(", ")").words().map(number) else return none
+  angle = number(between(transform, "rotate(", ")")).to_radians()
+  at = point(right, down)
+  Diagram {
+    ..drawn,
+    rim: transformed(drawn.rim, at, angle),
+    gills: drawn.gills.map(gill => transformed(gill, at, angle)),
+    pores: drawn.pores.map(pore => transformed(pore, at, angle)),
+  }
+}
+
+fn transformed(path: [Point], at: Point, angle: F64) -> List<Point> {
+  (sin, cos) = (angle.sin(), angle.cos())
+  path.map(place => at + point(place.x * cos - place.y * sin, place.x * sin + place.y * cos))
+}
+
 fn between(text: Str, opening: Str, closing: Str) -> Text {
   (text.cut_text(opening).1 else "").cut_text(closing).0
 }
