@@ -42,6 +42,8 @@ pub fn Footprint.overlaps(self, other: Footprint) -> Bool {
   @bounds.meets(other.bounds) and (@is_entered_by(other) or other.is_entered_by(self))
 }
 
+pub proof fn overlap_is_mutual(a: Footprint, b: Footprint) { claim a.overlaps(b) == b.overlaps(a) }
+
 // A stem's center is inside its own rim. So if the rims are apart, a stem can only reach in over
 // this rim, or touch this stem.
 fn Footprint.is_entered_by(self, other: Footprint) -> Bool {

@@ -134,6 +134,14 @@ fn run(options: Options) {
 }
 
 fn run_plate(options: Options, plate_path: Path) {
+  // A plate that's refused, or stopped during the slow work, saves nothing.
+  claim before io.save_or_print(_, _) { print.of_dust returned _ and diagram.draw_plate returned _ }
+  claim before save_after(_, _, _) {
+    Plate.lay_out returned _ and print.of_dust returned _ and diagram.draw_plate returned _
+  }
+
+  claim never uses files except [files.read, io.save_or_print, save_after]
+
   contents = io.read(plate_path)
   if is_one_file(options.print_path(), plate_path) { fail OverPlate {} }
   if is_one_file(options.diagram_path(), plate_path) { fail OverPlate {} }

@@ -21,10 +21,24 @@ pub data PlacedCap {
 
 // `size` is the sheet's, in millimeters.
 pub type Plate { pub readonly size: Point, pub readonly caps: List<PlacedCap> }
+  claim 1 <= @caps.size <= most_caps
+  claim every cap in @caps { cap.footprint.fits(@size) }
+  claim are_apart(@caps)
+
+spec fn are_apart(caps: [PlacedCap]) -> Bool {
+  every i in 0..caps.size {
+    every j in i + 1..caps.size { not caps[i].footprint.overlaps(caps[j].footprint) }
+  }
+}
 
 pub data Refused { messages: List<Text> }
 
 pub fn Plate.lay_out(contents: [u8], defaults: Recipe, size: Point) -> Plate {
+  // No line's cap is left out.
+  claim if succeeds {
+    result.caps.size == cap_lines(contents).size and identical(result.size, size)
+  }
+
   lines = cap_lines(contents)
   if lines.is_empty() { fail Refused { messages: ["the plate has no caps"] } }
   if lines.get(most_caps) is some(extra) {
@@ -32,7 +46,9 @@ pub fn Plate.lay_out(contents: [u8], defaults: Recipe, size: Point) -> Plate {
   }
 
   var layout = Layout { size }, messages = List<Text>()
-  for line in lines {
+  for index, line in lines {
+    invariant if messages.is_empty() { layout.caps.size == index }
+
     layout.add(line, defaults) catch e { messages.push("line {line.number}: {e}") }
   }
 
@@ -43,6 +59,12 @@ pub fn Plate.lay_out(contents: [u8], defaults: Recipe, size: Point) -> Plate {
 // `tried` also has the caps that were refused once they were on the sheet, so that every line
 // that overlaps another is named.
 type Layout { size: Point, caps: List<PlacedCap> = [], tried: List<Tried> = [] }
+  claim every cap in @caps { cap.footprint.fits(@size) }
+  claim every cap in @caps {
+    any other in @tried { identical(other.footprint, cap.footprint) }
+  }
+  claim are_apart(@caps)
+
 type Tried { line: Int, footprint: Footprint }
 
 type Misplaced = off_sheet | overlapping(List<Int>)
@@ -57,6 +79,8 @@ Misplaced is Shown {
 }
 
 fn Layout.add(edit self, line: Line, defaults: Recipe) {
+  claim identical(@size, old @size) and if succeeds { @caps.size == old @caps.size + 1 }
+
   (placement, recipe) = line.read(defaults)
   Recipe { description, habit, color, hours } = recipe
   footprint = Footprint.new(Cap.new(description), placement)

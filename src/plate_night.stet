@@ -62,6 +62,10 @@ fn Fall.new(cap: PlacedCap, draft: Draft, sheet: Sheet) -> Fall {
 
 // Returns where a spore comes to rest on the sheet, or none if a stem stops it.
 fn Fall.landing(self, spore: Size, stems: [Patch]) -> Point? {
+  claim if result is some(place) {
+    every stem in stems { not stem.covers(place) }
+  }
+
   place = @placement.on_sheet(try @night.landing(spore))
   if stems.any(stem => stem.covers(place)) { none } else { place }
 }
@@ -71,7 +75,28 @@ fn Fall.pixel_hit(self, spore: Size, stems: [Patch]) -> Size? {
 }
 
 fn Fall.add_to(self, edit dust: [Dust], minutes: Minutes, stems: [Patch]) {
+  // Each pixel gains the spores that were released in that time and landed on it, and no others.
+  claim every pixel in 0..dust.size {
+    gains((old dust)[pixel], dust[pixel], @count_on(pixel, @night.released(minutes), stems), @color)
+  }
+
   for spore in 0..@night.released(minutes) {
+    invariant every pixel in 0..dust.size {
+      gains((old dust)[pixel], dust[pixel], @count_on(pixel, spore, stems), @color)
+    }
+
     if @pixel_hit(spore, stems) is some(pixel) { dust[pixel].add(@color) }
   }
+}
+
+// How many of the first spores land on a pixel.
+spec fn Fall.count_on(self, pixel: Int, released: Size, stems: [Patch]) -> Int {
+  range_list(0, released).count(spore => @pixel_hit(spore, stems) == pixel)
+}
+
+spec fn gains(before: Dust, after: Dust, count: Int, color: Color) -> Bool {
+  after.spores == before.spores + count
+    and after.red == before.red + count * color.red()
+    and after.green == before.green + count * color.green()
+    and after.blue == before.blue + count * color.blue()
 }

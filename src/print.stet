@@ -68,15 +68,24 @@ pub fn after(night: Night, hours: Hours, spores: Color, paper: Color) -> List<u8
   develop(night.sheet, night.deposit(minutes_in(hours)), spores, paper)
 }
 
+fn shade_dust(dust: Dust, paper: Color) -> [u8; 3] {
+  shade(dust.spores, dust.color() else paper, paper)
+}
+
 // The picture of a plate. `dust` has what lies on each pixel of the sheet.
 pub fn of_dust(sheet: Sheet, dust: [Dust], paper: Color) -> List<u8> {
   require dust.size == sheet.columns * sheet.rows
 
+  // A pixel is shaded as if all of its spores had their mixed color.
+  spec start = header(sheet).size
+  claim result.size == start + dust.size * 3 and result[..start] == header(sheet).bytes
+  claim every i in start..result.size {
+    result[i] == shade_dust(dust[(i - start) / 3], paper)[(i - start) % 3]
+  }
+
   var picture = header(sheet).into_bytes()
   picture.reserve(dust.size * 3)
-  for here in dust {
-    picture.extend(shade(here.spores, here.color() else paper, paper))
-  }
+  for here in dust { picture.extend(shade_dust(here, paper)) }
 
   picture
 }
