@@ -1,5 +1,7 @@
 // The fall of spores on a plate. Each cap sheds in its own frame, as it would alone, and all that
 // it knows of the others is where their stems stand.
+part proofs/plate_night
+
 import colors { Color }
 import ./draft { Draft }
 import ./footprint { Placement }
@@ -25,14 +27,32 @@ pub fn Dust.color(self) -> Color? {
   colors.rgb(mean(@red, @spores), mean(@green, @spores), mean(@blue, @spores))
 }
 
-fn mean(sum: Int, count: Int) -> u8 { u8((sum + count / 2) / count) }
+fn mean(sum: Int, count: Int) -> u8 {
+  require sum >= 0, count > 0
+
+  // It's the nearest whole number.
+  claim 2 * (result * count - sum).abs() <= count
+
+  u8((sum + count / 2) / count)
+}
 
 // Returns the dust on each pixel, row by row.
 pub fn deposit(plate: Plate, draft: Draft, sheet: Sheet) -> List<Dust> {
-  stems = plate.caps.map(cap => Patch.under(cap))
-  var dust = List.filled(sheet.columns * sheet.rows, Dust {})
-  for cap in plate.caps {
-    Fall.new(cap, draft, sheet).add_to(edit dust, minutes_in(cap.hours), stems)
+  falls = plate.caps.map(cap => Fall.new(cap, draft, sheet))
+  pile_up(falls, plate.caps.map(cap => Patch.under(cap)), sheet.columns * sheet.rows)
+}
+
+fn pile_up(falls: [Fall], stems: [Patch], pixels: Size) -> List<Dust> {
+  // Each pixel has every spore that was released in its cap's hours and landed there, and no
+  // others.
+  claim result.size == pixels
+  claim every pixel in 0..pixels { is_dust_of(result[pixel], falls, stems, pixel) }
+
+  var dust = List.filled(pixels, Dust {})
+  for index, fall in falls {
+    invariant every pixel in 0..pixels { is_dust_of(dust[pixel], falls[..index], stems, pixel) }
+
+    fall.add_to(edit dust, stems)
   }
 
   dust
@@ -49,15 +69,16 @@ fn Patch.covers(self, place: Point) -> Bool {
   (place - @center).length_squared() <= @radius * @radius
 }
 
-// One cap's spores. Like a Night, it doesn't know how long it will last.
-type Fall { night: Night, placement: Placement, color: Color }
+// One cap's spores.
+type Fall { night: Night, placement: Placement, color: Color, minutes: Minutes }
 
 fn Fall.new(cap: PlacedCap, draft: Draft, sheet: Sheet) -> Fall {
   placement = cap.footprint.placement
 
   // Turning the cap one way turns the draft that it feels the other way.
   felt = Draft { ..draft, toward: (draft.toward - placement.turn) % 360.0 }
-  Fall { night: Night.on_plate(cap.underside, felt, sheet, cap.seed), placement, color: cap.color }
+  night = Night.on_plate(cap.underside, felt, sheet, cap.seed)
+  Fall { night, placement, color: cap.color, minutes: minutes_in(cap.hours) }
 }
 
 // Returns where a spore comes to rest on the sheet, or none if a stem stops it.
@@ -74,13 +95,12 @@ fn Fall.pixel_hit(self, spore: Size, stems: [Patch]) -> Size? {
   @night.sheet.pixel_at(try @landing(spore, stems))
 }
 
-fn Fall.add_to(self, edit dust: [Dust], minutes: Minutes, stems: [Patch]) {
-  // Each pixel gains the spores that were released in that time and landed on it, and no others.
+fn Fall.add_to(self, edit dust: [Dust], stems: [Patch]) {
   claim every pixel in 0..dust.size {
-    gains((old dust)[pixel], dust[pixel], @count_on(pixel, @night.released(minutes), stems), @color)
+    gains((old dust)[pixel], dust[pixel], @total_on(pixel, stems), @color)
   }
 
-  for spore in 0..@night.released(minutes) {
+  for spore in 0..@night.released(@minutes) {
     invariant every pixel in 0..dust.size {
       gains((old dust)[pixel], dust[pixel], @count_on(pixel, spore, stems), @color)
     }
@@ -99,4 +119,83 @@ spec fn gains(before: Dust, after: Dust, count: Int, color: Color) -> Bool {
     and after.red == before.red + count * color.red()
     and after.green == before.green + count * color.green()
     and after.blue == before.blue + count * color.blue()
+}
+
+spec fn Fall.total_on(self, pixel: Int, stems: [Patch]) -> Int {
+  @count_on(pixel, @night.released(@minutes), stems)
+}
+
+spec fn is_dust_of(dust: Dust, falls: [Fall], stems: [Patch], pixel: Int) -> Bool {
+  dust.spores == falls.sum(fall => fall.total_on(pixel, stems))
+    and dust.red == falls.sum(fall => fall.total_on(pixel, stems) * fall.color.red())
+    and dust.green == falls.sum(fall => fall.total_on(pixel, stems) * fall.color.green())
+    and dust.blue == falls.sum(fall => fall.total_on(pixel, stems) * fall.color.blue())
+}
+
+// Another cap's stem stops the spores that would land under it, and moves no others.
+pub proof fn a_stem_only_stops_spores(fall: Fall, spore: Size, stems: [Patch]) {
+  claim if fall.landing(spore, []) is some(place) and not stems.any(stem => stem.covers(place)) {
+    identical(fall.landing(spore, stems), fall.landing(spore, []))
+  } else {
+    fall.landing(spore, stems) is none
+  }
+}
+
+// A longer night, for one cap or for all, keeps every spore in the same place.
+pub proof fn longer_night_keeps_every_spore(
+  falls: [Fall],
+  longer: [Fall],
+  stems: [Patch],
+  pixels: Size,
+) {
+  require longer.size == falls.size
+  require every i in 0..falls.size {
+    identical(longer[i], Fall { ..falls[i], minutes: longer[i].minutes })
+      and falls[i].minutes <= longer[i].minutes
+  }
+
+  claim every i in 0..falls.size {
+    every pixel: Int {
+      falls[i].total_on(pixel, stems) <= longer[i].total_on(pixel, stems)
+    }
+  }
+
+  claim if pile_up(falls, stems, pixels) returns early
+      and pile_up(longer, stems, pixels) returns late {
+    every pixel in 0..pixels { early[pixel].spores <= late[pixel].spores }
+  }
+
+  prove every i in 0..falls.size {
+    every pixel: Int {
+      falls[i].total_on(pixel, stems) <= longer[i].total_on(pixel, stems)
+    }
+  } by {
+    more_minutes_only_add(falls[i], longer[i], pixel, stems)
+  }
+}
+
+// The order of the caps never changes the dust.
+pub proof fn order_is_ignored(
+  falls: [Fall],
+  stems: [Patch],
+  other_falls: [Fall],
+  other_stems: [Patch],
+  pixels: Size,
+) {
+  require is_permutation(falls, other_falls), is_permutation(stems, other_stems)
+
+  claim if pile_up(falls, stems, pixels) returns first
+      and pile_up(other_falls, other_stems, pixels) returns second {
+    first == second
+  }
+
+  prove every fall: Fall, pixel: Int {
+    fall.total_on(pixel, stems) == fall.total_on(pixel, other_stems)
+  } by {
+    order_of_stems_is_ignored(fall, pixel, stems, other_stems)
+  }
+
+  prove every pixel: Int, dust: Dust {
+    is_dust_of(dust, falls, stems, pixel) == is_dust_of(dust, falls, other_stems, pixel)
+  }
 }
