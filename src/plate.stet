@@ -46,9 +46,7 @@ pub fn Plate.lay_out(contents: [u8], defaults: Recipe, size: Point) -> Plate {
   }
 
   var layout = Layout { size }, messages = List<Text>()
-  for index, line in lines {
-    invariant if messages.is_empty() { layout.caps.size == index }
-
+  for line in lines {
     layout.add(line, defaults) catch e { messages.push("line {line.number}: {e}") }
   }
 

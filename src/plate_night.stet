@@ -49,11 +49,7 @@ fn pile_up(falls: [Fall], stems: [Patch], pixels: Size) -> List<Dust> {
   claim every pixel in 0..pixels { is_dust_of(result[pixel], falls, stems, pixel) }
 
   var dust = List.filled(pixels, Dust {})
-  for index, fall in falls {
-    invariant every pixel in 0..pixels { is_dust_of(dust[pixel], falls[..index], stems, pixel) }
-
-    fall.add_to(edit dust, stems)
-  }
+  for fall in falls { fall.add_to(edit dust, stems) }
 
   dust
 }

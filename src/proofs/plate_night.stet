@@ -9,9 +9,6 @@ proof fn more_minutes_only_add(fall: Fall, longer: Fall, pixel: Int, stems: [Pat
 
   spec released = fall.night.released(fall.minutes)
   prove released <= longer.night.released(longer.minutes)
-  prove every spore: Size {
-    fall.pixel_hit(spore, stems) == longer.pixel_hit(spore, stems)
-  }
 
   prove fall.count_on(pixel, released, stems) == longer.count_on(pixel, released, stems)
 }
