@@ -28,6 +28,8 @@ Build it with `stet release -o out/sporeprint`, and then try:
 | `--seed` | which specimen grows | a whole number | 1 |
 | `--pixels` | the longer side of the pictures | 50 to 6000 | 1600 |
 | `--print`, `--diagram` | where the pictures are saved | | print.ppm, underside.svg |
+| `--plate` | a file of several caps to lay out on one sheet | 1 to 100 caps | |
+| `--sheet` | the plate's width and height | 20 to 1000 mm each | 210,297 |
 
 With `--roughness 0`, the rim passes through each of your radii, in the proportions that you gave. It's a smooth curve that's never farther out than the longer of two neighboring radii, or farther in than the shorter, and the last and the first are neighbors too. So between two equal radii it's an arc of a circle, and `--outline 40,40,40,40,8,6,6,6,8,40,40,40` is a bracket whose upper half is a half circle. Roughness then makes that rim uneven, and may take it past the radii. `--size` and `--stem` go by the finished cap.
 
@@ -35,13 +37,48 @@ In the diagram, gills that start at the stem are dark brown, shorter ones are ta
 
 A print takes a second or two. The time grows with the hours and with the picture's area, so ten hours at 6000 pixels take about 20 seconds, and longer in a draft.
 
+## A plate of several caps
+A plate shows its caps at one scale, each at its true size and in the tone that it has alone. Save this as woodland.txt:
+
+    # Woodland
+    --at 62,68 --size 90 --color '#b5761a' --outline wavy --forking 100 --spacing 2
+    --at 128,58 --size 20 --spacing 0.6 --color '#402030'
+    --at 165,105 --size 45 --outline kidney --turn -50 --color "rgb(110, 60, 90)"
+
+    # The small cap sits in the large one's notch.
+    --at 70,170 --size 70 --outline 40,40,40,40,40,40,40,40,40,40,40,2 --turn 90 --seed 3
+    --at 97,155 --size 10 --spacing 0.5 --color black
+
+    --at 135,255 --outline fan --turn 30 --hours 6
+    --at 45,250 --size 50 --pores --color '#5a5020' --seed 4
+
+Then run:
+
+    out/sporeprint --plate woodland.txt --draft 40 --draft-toward 80
+
+Each line is one cap. Blank lines and those that begin with `#` are skipped, and quotes hold a word together.
+- `--at RIGHT,DOWN` is required. It places the stem's center, in millimeters from the sheet's top left corner.
+- `--turn DEGREES`, from -360 to 360, turns the finished cap clockwise about its stem's center.
+- A line may also have `--outline`, `--size`, `--roughness`, `--stem`, `--stem-width`, `--spacing`, `--forking`, `--pores`, `--color`, `--hours` and `--seed`. On the command line, those are every line's defaults. So two lines grow the same specimen unless you give them different seeds.
+- The other options belong to the whole sheet, and go only on the command line.
+
+One draft blows across the sheet, however a cap is turned. Wisps may drift beneath another cap, but never under its stem, and colors that meet mix in proportion to their spores. The default paper is charcoal only if every cap's spores are pale.
+
+In the diagram, the cap on line 3 is a group named `line-3`, which holds `line-3-cap`, `line-3-stem`, and either `line-3-pores` or `line-3-full-gills`, `line-3-short-gills` and `line-3-fork-gills`. It's drawn with the same fine lines as in its own diagram, so a small cap can be enlarged.
+
+A plate is refused if it has a bad line, a cap that would be refused alone, a rim or stem past the edge of the sheet, or two caps that overlap by their real shapes. The command then names the lines at fault, saves nothing and exits with 2. It also exits with 2 for no caps or too many, or if a picture would be saved over the plate's file, and with 1 if that file can't be read.
+
+The time and memory go by the paper that the caps cover. A hundred 10 mm caps at 6000 pixels take 2 seconds and under 200 MB. A square meter that's packed with pores at the finest spacing takes about a minute and over 5 GB.
+
 ## What's proved
 - **Your radii.** The curve from one radius to the next starts on the first, stays between the two to within a billionth, and is level if they're equal. This is proved of the radii's logarithms, which the curve is drawn through. Picking the pair, and turning the curve into a rim on the paper, is only tested.
 - **Spacing.** A gill is admitted to a gap only if that gap, measured along the ring around the stem, exceeds the spacing. Passing on the spacing that you chose, and rounding it to micrometers, is only tested.
 - **No crossing.** The gills keep their order around the stem, and no two pass through the same angle as they grow from one ring to the next. Ending some gills never moves, adds or ends another. For both of these rules, turning the angles into lines on the paper is only tested.
 - **The stem.** No spore is released from the cap's stem, at any point of any gill or pore. Each line is checked against the stem as it grows, and is left out if it would touch. It's proved that this check is enough, and that only lines that passed it shed spores. That it never cuts a gill short is only tested. The proof ends where a spore is released, and doesn't follow its fall.
 - **A longer night.** Each pixel counts just the spores that land on it in the hours given, to the nearest minute, so it has at least as many after a longer night. The picture keeps its size, and each pixel's red, green and blue can only move toward the spores' color. That the command saves this picture, and uses the hours for nothing else, is only tested.
-- **Stopping early.** Nothing is saved until both pictures are made, so Ctrl-C while the spores fall leaves the earlier pair alone.
+- **Stopping early.** Nothing is saved until both pictures are made, so Ctrl-C while the spores fall leaves the earlier pair alone, and so does a refused plate.
+- **A plate's layout.** A plate that's accepted has a cap for each of its lines. Each cap has passed the check that it fits the sheet, and each pair the check that they don't overlap, whose answer is the same in either order. That those checks measure the real shapes, and refuse nothing that fits, is only tested.
+- **A plate's spores.** Each pixel counts just the spores that land on it in their own cap's time, and adds up their colors. The order of the caps never changes those totals, and a longer night for one cap or for all leaves each cap at least as many spores on each pixel. No spore rests under any stem, and a stem moves no spore: it only stops those that would land under it. Getting each cap's place, stem, color and hours from its line is only tested, and so is mixing the totals into a color.
 
 ## What's only tested
 - **The rim** of a cap with no roughness passes through generated radii, stays between each pair and has no corner. The five named outlines keep their pictures, byte for byte, with two sets of options each.
@@ -51,3 +88,6 @@ A print takes a second or two. The time grows with the hours and with the pictur
 - **A failed save.** A full disk, a bad name or a file that can't be written leaves both earlier pictures as they were.
 - The print thins toward the rim, and a split in the rim leaves no pale line beyond its end. The diagram's scale bar is whole, and as long as its label says.
 - Spores drift the way that the draft blows, and the same options give the same pictures.
+- **A cap on a plate** has the underside and the tone that it has alone, and its spores are those that it sheds alone, moved and turned. They drift the same way on the sheet however it's turned, and lie where the saved diagram has its gills or pores.
+- **Overlaps** agree with plain geometry for generated pairs of caps, which are brought to within 0.02 mm of touching. Rims, stems and the sheet's edges are also tried at 0.01 mm either side.
+- **A plate's diagram** has each cap's own parts and lines, no name twice, and a scale bar that's whole on any sheet. No picture is saved over the plate's file, even through a link.
