@@ -67,7 +67,12 @@ fn spores_per_minute(underside: Underside, sheet: Sheet) -> F64 {
   pixels * spores_per_pixel_hour / 60.0
 }
 
-pub fn Night.released(self, minutes: Minutes) -> Size { minutes * @rate / rate_minutes }
+pub fn Night.released(self, minutes: Minutes) -> Size {
+  // The cap sheds at a steady rate, and only whole spores count.
+  claim result * rate_minutes <= minutes * @rate < (result + 1) * rate_minutes
+
+  minutes * @rate / rate_minutes
+}
 
 // Returns where a spore comes to rest, or none if it sticks to the side of the stem.
 pub fn Night.landing(self, spore: Size) -> Point? {
