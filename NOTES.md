@@ -15,6 +15,8 @@ None.
 9. A cap on a plate has exactly the underside that it has alone, moved and turned. Adding, moving or removing another cap never changes its spores, except those that the other's stem stops.
 10. No two caps on a plate overlap, and the order of the lines never changes the print.
 11. On a plate, a longer night for one cap or for all keeps every spore in the same place.
+12. No two caps on a plate get the same chosen seed.
+13. Writing a cap's reported seed on its line changes neither picture.
 
 ## Other rules
 - The spacing is the threshold that a gap has to exceed, and not the usual gap. So a gap that has just been split is narrower than the spacing.
@@ -41,3 +43,5 @@ None.
 - A plate's draft has one strength and one direction, but each cap's eddies and the length of its wisps come from its own seed and size, as they do alone.
 - Colors mix by averaging their red, green and blue, as CSS writes them. A cap with `--hours 0` still counts toward the default paper.
 - In a plate's diagram, a cap's lines are as thin as in its own diagram with no draft. The scale bar is in the bottom left corner, on top of any cap that's there.
+- With `--vary`, a chosen seed goes by the batch and the cap's own `--at`, and nothing else, so that rules 9 to 11 still hold. So moving a cap may grow another specimen, unless its seed is on its line.
+- A chosen specimen that doesn't fit is refused, and no other seed is tried. The refusal doesn't give its seed.
