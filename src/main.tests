@@ -402,6 +402,14 @@ test "a plate is A4 by default, in both pictures, whatever the draft" with scena
   })
 }
 
+test "a plate keeps its pictures, byte for byte" with scenarios {
+  with_tool(() => {
+    write_file("plate.txt", woodland)
+    expect fingerprint("--plate plate.txt") == "cc63e1c41c5c3ade"
+    expect fingerprint("--plate plate.txt --seed 7 --draft 40") == "4a983dbc6ba4639b"
+  })
+}
+
 const small_sheet = "--sheet 100,100 --roughness 0 --pixels 100"
 
 test "a plate is refused just where its caps overlap or leave the sheet" with scenarios {
