@@ -41,7 +41,10 @@ data Options {
   // lay out several caps, one to a line, as in: --at RIGHT,DOWN --turn DEGREES --size 90
   plate: cli.File?,
   sheet: SheetSize?,  // the plate's size in millimeters (default: 210,297)
-} where sheet is none or plate is not none, "--sheet needs --plate"
+  vary: Bool,  // choose a seed for each cap whose line has none, from the batch that --seed picks
+}
+  where sheet is none or plate is not none, "--sheet needs --plate",
+    not vary or plate is not none, "--vary needs --plate"
 
 Options is cli.Cli {
   outline as "--outline SHAPE"
@@ -155,7 +158,8 @@ fn run_plate(options: Options, plate_path: Path) {
   }
 
   size = options.sheet else SheetSize { width: 210, height: 297 }
-  laid_out = Plate.lay_out(contents, defaults, point(size.width, size.height))
+  batch: Int? = if options.vary { options.seed } else { none }
+  laid_out = Plate.lay_out(contents, defaults, point(size.width, size.height), batch)
   paper = Sheet.of_size(laid_out.size, options.pixels)
   paper_color: Color = options.paper else print.paper_for(laid_out.caps.map(each => each.color))
   picture =

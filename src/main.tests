@@ -555,3 +555,82 @@ test "a cap hides as much paper on a plate as alone, beside a larger one" with s
     expect hidden_paper("line-1-").is_near(alone, alone * 0.02)
   })
 }
+
+const six_places: List<Text> = [
+  "--at 35,35", "--at 95,40", "--at 155,33", "--at 45,95", "--at 105,100", "--at 160,92",
+]
+
+const one_species = "--sheet 210,135 --size 40 --outline wavy --roughness 70 --draft 50"
+
+test "--vary grows six different caps from six places" with scenarios {
+  (vary, kinds) = each(("--vary", 6), ("", 1))
+  with_tool(() => {
+    expect run_on_plate(six_places.join("\n"), "{vary} {one_species} --pixels 400")
+      == CommandResult {}
+    svg = saved("underside.svg")
+    caps = List.filled_by(6, index => {
+      Diagram.read(svg, "line-{index + 1}-") else panic("the diagram has no frame")
+    })
+
+    expect Set.of(caps.map(cap => "{cap.rim.map(corner => corner.x)}")).size == kinds
+    expect Set.of(caps.map(cap => "{cap.gills[0].map(place => place.x)}")).size == kinds
+  })
+}
+
+test "the batch changes a varied print, and the order of the lines doesn't" with scenarios {
+  with_tool(() => {
+    settings = "--vary {one_species} --spacing 3 --pixels 100"
+    expect run_on_plate(six_places.join("\n"), settings) == CommandResult {}
+    first = saved_print()
+    expect run_on_plate(six_places.reversed().join("\n"), settings) == CommandResult {}
+    expect saved_print() == first
+    expect run_on_plate(six_places.join("\n"), "{settings} --seed 2") == CommandResult {}
+    expect saved_print() != first
+  })
+}
+
+const tight_sheet = "--sheet 60.2,53.7 --size 60 --roughness 100 --pixels 100"
+
+test "a varied plate is refused just where the specimens that grew don't fit" with scenarios {
+  (contents, arguments, expected) = each(
+    ("--at 30.37,26.76 --seed 8\n", "{tight_sheet} --seed 7", CommandResult {}),
+    (
+      "--at 30.37,26.76 --seed 7\n",
+      "{tight_sheet} --seed 8",
+      refusal("line 1: the cap's rim or stem goes past the edge of the sheet"),
+    ),
+    (
+      "--at 30.37,26.76\n",
+      "{tight_sheet} --seed 8",
+      refusal("line 1: the cap's rim or stem goes past the edge of the sheet"),
+    ),
+    (
+      "--at 1e308,-1e308\n",
+      "{small_sheet}",
+      refusal("line 1: the cap's rim or stem goes past the edge of the sheet"),
+    ),
+    (
+      "--at 25,25\n--at 70,70\n",
+      "--sheet 100,100 --size 30 --pixels 100 --seed 9223372036854775807",
+      CommandResult {},
+    ),
+    (
+      "--at 30,30\n--at 58,58\n",
+      "{small_sheet} --size 40",
+      refusal("line 2: the cap overlaps line 1"),
+    ),
+  )
+  with_tool(() => {
+    expect run_on_plate(contents, "--vary {arguments}") == expected
+  })
+}
+
+test "--vary needs a plate, takes no value and isn't for a line" with scenarios {
+  with_tool(() => {
+    expect run_command("--vary --pixels 100") == refusal("--vary needs --plate (see --help)")
+    expect run_on_plate("--at 50,50", each("--vary=3", "--vary 3")).exit_code == 2
+    expect run_on_plate("--at 25,25\n--at 70,70 --vary\n", "--sheet 100,100 --size 30 --pixels 100")
+      == refusal("line 2: --vary isn't an option for one cap")
+    expect read_file("underside.svg") is none
+  })
+}

@@ -33,7 +33,8 @@ spec fn are_apart(caps: [PlacedCap]) -> Bool {
 
 pub data Refused { messages: List<Text> }
 
-pub fn Plate.lay_out(contents: [u8], defaults: Recipe, size: Point) -> Plate {
+// With a `batch`, each cap whose line has no seed gets one of its own.
+pub fn Plate.lay_out(contents: [u8], defaults: Recipe, size: Point, batch: Int? = none) -> Plate {
   // No line's cap is left out.
   claim if succeeds {
     result.caps.size == cap_lines(contents).size and identical(result.size, size)
@@ -47,7 +48,7 @@ pub fn Plate.lay_out(contents: [u8], defaults: Recipe, size: Point) -> Plate {
 
   var layout = Layout { size }, messages = List<Text>()
   for line in lines {
-    layout.add(line, defaults) catch e { messages.push("line {line.number}: {e}") }
+    layout.add(line, defaults, batch) catch e { messages.push("line {line.number}: {e}") }
   }
 
   if not messages.is_empty() { fail Refused { messages } }
@@ -76,10 +77,10 @@ Misplaced is Shown {
   }
 }
 
-fn Layout.add(edit self, line: Line, defaults: Recipe) {
+fn Layout.add(edit self, line: Line, defaults: Recipe, batch: Int?) {
   claim identical(@size, old @size) and if succeeds { @caps.size == old @caps.size + 1 }
 
-  (placement, recipe) = line.read(defaults)
+  (placement, recipe) = line.read(defaults, batch)
   Recipe { description, habit, color, hours } = recipe
   footprint = Footprint.new(Cap.new(description), placement)
   if not footprint.fits(@size) { fail Misplaced.off_sheet }

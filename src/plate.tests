@@ -57,3 +57,22 @@ test "a cap has the underside that it has alone" (specimen: Specimen, turn: Degr
   expect placed.underside.cap == alone.cap and placed.underside.growth == alone.growth
   expect placed.underside.faces == alone.faces
 }
+
+fn seeds_of(lines: [Text], batch: Int) -> List<Int> {
+  Plate.lay_out(lines.join("\n"), disks, point(300, 200), batch).caps.map(cap => cap.seed)
+}
+
+test "a full plate has no seed twice, and none that the next batch has" {
+  set_time_limit(120s)
+  lines = List.filled_by(100, index => "--at {15 + index % 13 * 22},{15 + index / 13 * 22}")
+  batch = each(1, -1, Int.max_value())
+  expect Set.of(seeds_of(lines, batch) + seeds_of(lines, batch +% 1)).size == 200
+}
+
+test "a chosen seed ignores the other lines, and all of its own but the place" (batch: Int) {
+  [seed] = seeds_of(["--at 50,50"], batch) else panic("there's one cap")
+  expect seeds_of(["# A comment", "", "--at 20,20", "--at 50,50"], batch)[1] == seed
+  expect seeds_of(["--at 50,50", "--at 90,90"], batch)[0] == seed
+  expect seeds_of(["--at 20,20 --seed {seed}", "--at 50,50"], batch) == [seed, seed]
+  expect seeds_of(["--hours 9 --color red --turn 40 --size 9 --at '5e1, 50.0'"], batch) == [seed]
+}

@@ -7,8 +7,9 @@ import ./draft { Degrees }
 import ./footprint { Placement }
 import ./night { Hours }
 import ./outline { Outline }
-import ./plane { point, read_pair }
+import ./plane { Point, point, read_pair }
 import ./print { Opaque }
+import ./seeds
 import ./underside { Habit }
 
 // All that belongs to one cap, and not to the sheet.
@@ -42,15 +43,15 @@ pub BadLine is Shown {
   fn text(self) -> Text { @reason }
 }
 
-// `defaults` has whatever the line doesn't say.
-pub fn Line.read(self, defaults: Recipe) -> (Placement, Recipe) {
+// `defaults` has whatever the line doesn't say, except that a `batch` chooses a missing seed.
+pub fn Line.read(self, defaults: Recipe, batch: Int? = none) -> (Placement, Recipe) {
   text = @bytes.utf8() else fail BadLine { reason: "it isn't UTF-8 text" }
   words = shlex.split(text) else fail BadLine { reason: "a quote is left open" }
   options = cli.parse<LineOptions>("sporeprint", words.map(word => word[..])) catch e {
     fail BadLine { reason: explain(e) }
   }
 
-  (Placement.new(point(options.at.right, options.at.down), options.turn), options.over(defaults))
+  (Placement.new(options.place(), options.turn), options.over(defaults, batch))
 }
 
 fn explain(error: cli.Error) -> Text {
@@ -96,8 +97,11 @@ data LineOptions {
 
 LineOptions is cli.Cli { at as "--at RIGHT,DOWN", outline as "--outline SHAPE" }
 
-fn LineOptions.over(self, defaults: Recipe) -> Recipe {
+fn LineOptions.place(self) -> Point { point(@at.right, @at.down) }
+
+fn LineOptions.over(self, defaults: Recipe, batch: Int?) -> Recipe {
   Recipe { description, habit, color, hours } = defaults
+  seed = @seed else batch.map(number => seeds.choose(number, @place()))
   Recipe {
     description: Description {
       outline: @outline else description.outline,
@@ -105,13 +109,13 @@ fn LineOptions.over(self, defaults: Recipe) -> Recipe {
       roughness: @roughness else description.roughness,
       stem: @stem else description.stem,
       stem_width: @stem_width else description.stem_width,
-      seed: @seed else description.seed,
+      seed: seed else description.seed,
     },
     habit: Habit {
       has_pores: @pores or habit.has_pores,
       spacing: @spacing else habit.spacing,
       forking: @forking else habit.forking,
-      seed: @seed else habit.seed,
+      seed: seed else habit.seed,
     },
     color: @color else color,
     hours: @hours else hours,

@@ -1,7 +1,7 @@
 const plain = Recipe { color: print.rust_brown, hours: 10 }
 
-fn read_line(text: Str, defaults: Recipe = plain) -> (Placement, Recipe) {
-  Line { number: 1, bytes: text.bytes }.read(defaults)
+fn read_line(text: Str, defaults: Recipe = plain, batch: Int? = none) -> (Placement, Recipe) {
+  Line { number: 1, bytes: text.bytes }.read(defaults, batch)
 }
 
 test "blank lines and comments are skipped, but counted" {
@@ -50,6 +50,16 @@ test "a line has the defaults, except for what it says" {
     == Recipe { ..unusual, description: Description { ..unusual.description, size: 80 }, hours: 10 }
 }
 
+test "a chosen seed is read as if it were on the line" (batch: Int) {
+  chosen = seeds.choose(batch, point(7, 8.5))
+  expect read_line("--at 7,8.5", unusual, batch) == read_line("--at 7,8.5 --seed {chosen}", unusual)
+}
+
+test "a line keeps its own seed in any batch" (seed: Int, batch: Int) {
+  line = "--at 7,8.5 --seed {seed}"
+  expect read_line(line, unusual, batch) == read_line(line, unusual)
+}
+
 fn reason_against(text: Str) -> Text {
   _ = read_line(text) catch e { return e.reason }
   "none"
@@ -69,6 +79,7 @@ test reason_against {
 }
 
 test "the sheet's options aren't for a line" {
-  option = each("draft", "draft-toward", "paper", "pixels", "print", "diagram", "sheet", "plate")
+  option =
+    each("draft", "draft-toward", "paper", "pixels", "print", "diagram", "sheet", "plate", "vary")
   expect reason_against("--at 5,5 --{option} 60") == "--{option} isn't an option for one cap"
 }
