@@ -12,19 +12,20 @@ pub fn draw(underside: Underside, sheet: Sheet) -> Text {
   picture(sheet, "The underside of a mushroom cap", draw_cap(underside, pen_for(sheet), ""))
 }
 
-pub fn draw_plate(plate: Plate, sheet: Sheet) -> Text {
-  groups = plate.caps.map(cap => draw_placed(cap))
+pub fn draw_plate(plate: Plate, sheet: Sheet, shows_seeds: Bool = false) -> Text {
+  groups = plate.caps.map(cap => draw_placed(cap, shows_seeds))
   picture(sheet, "The undersides of a plate of mushroom caps", Html.join(groups))
 }
 
 // A cap is drawn in its own frame, and with the pen of its own diagram, however large the plate is.
-fn draw_placed(cap: PlacedCap) -> Html {
+fn draw_placed(cap: PlacedCap, shows_seed: Bool) -> Html {
   pen = pen_for(Sheet.under(cap.underside.cap, Draft {}, 1600))
   placement = cap.footprint.placement
   name = "line-{cap.line}"
+  title: Html = if shows_seed { "<title>seed {cap.seed}</title>\n" } else { "" }
   """
     <g id="{name}" transform="translate({placement.at.x} {placement.at.y}) rotate({placement.turn})">
-    {draw_cap(cap.underside, pen, "{name}-")}
+    {title}{draw_cap(cap.underside, pen, "{name}-")}
     </g>
 
     """

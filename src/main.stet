@@ -164,7 +164,7 @@ fn run_plate(options: Options, plate_path: Path) {
   paper_color: Color = options.paper else print.paper_for(laid_out.caps.map(each => each.color))
   picture =
     print.of_dust(paper, plate_night.deposit(laid_out, options.breeze(), paper), paper_color)
-  save_both(options, picture, diagram.draw_plate(laid_out, paper))
+  save_both(options, picture, diagram.draw_plate(laid_out, paper, shows_seeds: options.vary))
 }
 
 fn save_both(options: Options, picture: [u8], drawing: Str) {

@@ -634,3 +634,54 @@ test "--vary needs a plate, takes no value and isn't for a line" with scenarios 
     expect read_file("underside.svg") is none
   })
 }
+
+// The seed in the title that begins a line's group, in the saved diagram.
+fn reported_seed(line: Int) -> Int? {
+  svg = saved("underside.svg")
+  group = try (try svg.cut_text("<g id=\"line-{line}\" ").1).cut('>').1
+  (try group.trim_start().strip_prefix("<title>seed ")).cut_text("</title>").0.to_int()
+}
+
+test "the diagram gives each cap's seed, chosen or its own, only with --vary" with scenarios {
+  with_tool(() => {
+    expect run_on_plate(six_places.join("\n"), "--vary {one_species} --pixels 400")
+      == CommandResult {}
+    expect Set.of([1, 2, 3, 4, 5, 6].filter_map(line => reported_seed(line))).size == 6
+    expect reported_seed(1) == 16_568_281
+
+    own = "--at 30.37,26.76 --seed 8\n"
+    expect run_on_plate(own, "--vary {tight_sheet} --seed 7") == CommandResult {}
+    expect reported_seed(1) == 8
+    expect run_on_plate(own, "{tight_sheet} --seed 7") == CommandResult {}
+    expect reported_seed(1) is none
+  })
+}
+
+test "writing any of the reported seeds on their lines changes neither picture" with scenarios {
+  set_time_limit(120s)
+  batch = each(1, -3, Int.max_value(), Int.min_value())
+  lines: List<Text> = ["--at 15,15", "--at 45,20 --pores", "--at 30,45 --turn 70 --outline fan"]
+  settings = "--sheet 60,60 --size 20 --spacing 2 --draft 50 --pixels 60"
+  with_tool(() => {
+    expect run_on_plate(lines.join("\n"), "--vary --seed {batch} {settings}") == CommandResult {}
+    expected = saved_pair()
+    written = List.filled_by(3, index => {
+      "{lines[index]} --seed {reported_seed(index + 1) else panic("the cap has no title")}"
+    })
+
+    for choice in 1..8 {
+      mixed = List.filled_by(3, index => {
+        if ((choice >> index) & 1) == 1 { written[index] } else { lines[index] }
+      })
+
+      expect run_on_plate(mixed.join("\n"), "--vary --seed {batch} {settings}") == CommandResult {}
+      expect saved_pair() == expected
+    }
+
+    // Without --vary, the same specimens grow, and only their titles are gone.
+    expect run_on_plate(written.join("\n"), settings) == CommandResult {}
+    expect saved_print() == expected.0
+    expect saved("underside.svg").lines()
+      == expected.1.lines().filter(line => not line.starts_with("<title>seed "))
+  })
+}
