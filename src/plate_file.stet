@@ -100,6 +100,12 @@ LineOptions is cli.Cli { at as "--at RIGHT,DOWN", outline as "--outline SHAPE" }
 fn LineOptions.place(self) -> Point { point(@at.right, @at.down) }
 
 fn LineOptions.over(self, defaults: Recipe, batch: Int?) -> Recipe {
+  // In a batch, one seed grows the rim and the underside, and it's the line's own if it has one.
+  claim if batch is some(number) {
+    result.description.seed == (@seed else seeds.choose(number, @place()))
+      and result.habit.seed == result.description.seed
+  }
+
   Recipe { description, habit, color, hours } = defaults
   seed = @seed else batch.map(number => seeds.choose(number, @place()))
   Recipe {
@@ -119,5 +125,14 @@ fn LineOptions.over(self, defaults: Recipe, batch: Int?) -> Recipe {
     },
     color: @color else color,
     hours: @hours else hours,
+  }
+}
+
+// A cap's recipe is the same once its seed is written on its line, with the batch or without it.
+pub proof fn writing_the_seed_changes_nothing(line: LineOptions, defaults: Recipe, batch: Int) {
+  claim if line.over(defaults, batch) returns recipe {
+    every kept: Int? {
+      identical(LineOptions { ..line, seed: recipe.habit.seed }.over(defaults, kept), recipe)
+    }
   }
 }
