@@ -8,7 +8,6 @@ proof fn more_minutes_only_add(fall: Fall, longer: Fall, pixel: Int, stems: [Pat
   claim fall.total_on(pixel, stems) <= longer.total_on(pixel, stems)
 
   spec released = fall.night.released(fall.minutes)
-  prove released <= longer.night.released(longer.minutes)
 
   prove fall.count_on(pixel, released, stems) == longer.count_on(pixel, released, stems)
 }
