@@ -24,6 +24,17 @@ expect_plate 6000 6000
 "$PROGRAM" --plate plate.txt --sheet 1000,1000 --size 90 --hours 2
 expect_plate 1600 1600
 
+# A hundred varied caps have a hundred seeds, and writing them on the lines changes nothing.
+hundred_caps 100 | sed 's/ --seed [0-9]*//' > places.txt
+set -- --vary --sheet 1000,1000 --pixels 6000 --size 10 --draft 100
+"$PROGRAM" --plate places.txt --seed 9223372036854775807 "$@"
+expect_plate 6000 6000
+sed -n 's|^<title>seed \(.*\)</title>$|--seed \1|p' underside.svg > seeds.txt
+test "$(sort -u seeds.txt | wc -l)" -eq 100
+paste places.txt seeds.txt | "$PROGRAM" --plate /dev/stdin --print kept.ppm --diagram kept.svg "$@"
+cmp print.ppm kept.ppm
+cmp underside.svg kept.svg
+
 # Close caps whose wisps mingle print the same with their lines reversed, and read from a pipe.
 hundred_caps 20 > plate.txt
 set -- --size 17 --pixels 594 --draft 100 --hours 24
