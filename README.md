@@ -25,11 +25,12 @@ Build it with `stet release -o out/sporeprint`, and then try:
 | `--hours` | how long the cap rests | 0 to 72 | 10 |
 | `--draft` | how strong the draft is | 0 to 100 | 0 |
 | `--draft-toward` | where it blows to, clockwise from the top | -360 to 360 degrees | 60 |
-| `--seed` | which specimen grows | a whole number | 1 |
+| `--seed` | which specimen grows, or with `--vary`, which batch of them | a whole number | 1 |
 | `--pixels` | the longer side of the pictures | 50 to 6000 | 1600 |
 | `--print`, `--diagram` | where the pictures are saved | | print.ppm, underside.svg |
 | `--plate` | a file of several caps to lay out on one sheet | 1 to 100 caps | |
 | `--sheet` | the plate's width and height | 20 to 1000 mm each | 210,297 |
+| `--vary` | a different specimen for each of a plate's caps | | |
 
 With `--roughness 0`, the rim passes through each of your radii, in the proportions that you gave. It's a smooth curve that's never farther out than the longer of two neighboring radii, or farther in than the shorter, and the last and the first are neighbors too. So between two equal radii it's an arc of a circle, and `--outline 40,40,40,40,8,6,6,6,8,40,40,40` is a bracket whose upper half is a half circle. Roughness then makes that rim uneven, and may take it past the radii. `--size` and `--stem` go by the finished cap.
 
@@ -59,7 +60,7 @@ Then run:
 Each line is one cap. Blank lines and those that begin with `#` are skipped, and quotes hold a word together.
 - `--at RIGHT,DOWN` is required. It places the stem's center, in millimeters from the sheet's top left corner.
 - `--turn DEGREES`, from -360 to 360, turns the finished cap clockwise about its stem's center.
-- A line may also have `--outline`, `--size`, `--roughness`, `--stem`, `--stem-width`, `--spacing`, `--forking`, `--pores`, `--color`, `--hours` and `--seed`. On the command line, those are every line's defaults. So two lines grow the same specimen unless you give them different seeds.
+- A line may also have `--outline`, `--size`, `--roughness`, `--stem`, `--stem-width`, `--spacing`, `--forking`, `--pores`, `--color`, `--hours` and `--seed`. On the command line, those are every line's defaults. So two lines grow the same specimen unless you give them different seeds, or use `--vary`.
 - The other options belong to the whole sheet, and go only on the command line.
 
 One draft blows across the sheet, however a cap is turned. Wisps may drift beneath another cap, but never under its stem, and colors that meet mix in proportion to their spores. The default paper is charcoal only if every cap's spores are pale.
@@ -70,6 +71,17 @@ A plate is refused if it has a bad line, a cap that would be refused alone, a ri
 
 The time and memory go by the paper that the caps cover. A hundred 10 mm caps at 6000 pixels take 2 seconds and under 200 MB. A square meter that's packed with pores at the finest spacing takes about a minute and over 5 GB.
 
+## Different specimens
+With `--vary`, each cap whose line has no `--seed` gets one of its own, which acts just as if you'd written it there. The command line's `--seed` then picks the batch, so try another for other specimens, or if one of them doesn't fit:
+
+    out/sporeprint --plate woodland.txt --vary --seed 2
+
+In the diagram, each cap's group then begins with its seed, as in `<title>seed 16568281</title>`. To keep a specimen, write `--seed 16568281` on its line. That changes neither picture, and the cap stays the same in any batch.
+
+A chosen seed goes only by the batch and the cap's `--at`. So you can reorder the lines, add or remove caps, or change a cap's hours, and every seed stays. But **moving a cap may grow another specimen,** so write its seed on its line first if you like it.
+
+The seed is 16,008,001 × batch + 4,001 × down + right, where down and right are the cap's `--at` in quarters of a millimeter, rounded down. If that doesn't fit in a signed 64-bit number, it wraps around. Two stems in the same quarter-millimeter square would overlap, so no two caps get the same chosen seed.
+
 ## What's proved
 - **Your radii.** The curve from one radius to the next starts on the first, stays between the two to within a billionth, and is level if they're equal. This is proved of the radii's logarithms, which the curve is drawn through. Picking the pair, and turning the curve into a rim on the paper, is only tested.
 - **Spacing.** A gill is admitted to a gap only if that gap, measured along the ring around the stem, exceeds the spacing. Passing on the spacing that you chose, and rounding it to micrometers, is only tested.
@@ -79,6 +91,7 @@ The time and memory go by the paper that the caps cover. A hundred 10 mm caps at
 - **Stopping early.** Nothing is saved until both pictures are made, so Ctrl-C while the spores fall leaves the earlier pair alone, and so does a refused plate.
 - **A plate's layout.** A plate that's accepted has a cap for each of its lines. Each cap has passed the check that it fits the sheet, and each pair the check that they don't overlap, whose answer is the same in either order. That those checks measure the real shapes, and refuse nothing that fits, is only tested.
 - **A plate's spores.** Each pixel counts just the spores that land on it in their own cap's time, and adds up their colors. The order of the caps never changes those totals, and a longer night for one cap or for all leaves each cap at least as many spores on each pixel. No spore rests under any stem, and a stem moves no spore: it only stops those that would land under it. Getting each cap's place, stem, color and hours from its line is only tested, and so is mixing the totals into a color.
+- **Chosen seeds.** In one batch, two places on the sheet get different seeds if they're at least 0.3 mm apart, across or down. That the stems of an accepted plate are always that far apart is only tested. Another batch gives every place another seed. With `--vary`, a cap's description has its line's own seed, or else the one for its place, and stays the same once that seed is added to the line's options. Reading the line's words, and reporting the seed in the diagram, is only tested.
 
 ## What's only tested
 - **The rim** of a cap with no roughness passes through generated radii, stays between each pair and has no corner. The five named outlines keep their pictures, byte for byte, with two sets of options each.
@@ -91,3 +104,4 @@ The time and memory go by the paper that the caps cover. A hundred 10 mm caps at
 - **A cap on a plate** has the underside and the tone that it has alone, and its spores are those that it sheds alone, moved and turned. They drift the same way on the sheet however it's turned, and lie where the saved diagram has its gills or pores.
 - **Overlaps** agree with plain geometry for generated pairs of caps, which are brought to within 0.02 mm of touching. Rims, stems and the sheet's edges are also tried at 0.01 mm either side.
 - **A plate's diagram** has each cap's own parts and lines, no name twice, and a scale bar that's whole on any sheet. No picture is saved over the plate's file, even through a link.
+- **A varied plate** has different rims and gills from cap to cap, and the same print with its lines reversed. Writing some or all of the reported seeds on their lines changes neither picture. Without `--vary`, a plate keeps its pictures, byte for byte, with two sets of options.
