@@ -43,5 +43,4 @@ None.
 - A plate's draft has one strength and one direction, but each cap's eddies and the length of its wisps come from its own seed and size, as they do alone.
 - Colors mix by averaging their red, green and blue, as CSS writes them. A cap with `--hours 0` still counts toward the default paper.
 - In a plate's diagram, a cap's lines are as thin as in its own diagram with no draft. The scale bar is in the bottom left corner, on top of any cap that's there.
-- With `--vary`, a chosen seed goes by the batch and the cap's own `--at`, and nothing else, so that rules 9 to 11 still hold. So moving a cap may grow another specimen, unless its seed is on its line.
 - A chosen specimen that doesn't fit is refused, and no other seed is tried. The refusal doesn't give its seed.
