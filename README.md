@@ -83,15 +83,16 @@ A chosen seed goes only by the batch and the cap's `--at`. So you can reorder th
 The seed is 16,008,001 × batch + 4,001 × down + right, where down and right are the cap's `--at` in quarters of a millimeter, rounded down. If that doesn't fit in a signed 64-bit number, it wraps around. Two stems in the same quarter-millimeter square would overlap, so no two caps get the same chosen seed.
 
 ## What's proved
-- **Your radii.** The curve from one radius to the next starts on the first, stays between the two to within a billionth, and is level if they're equal. This is proved of the radii's logarithms, which the curve is drawn through. Picking the pair, and turning the curve into a rim on the paper, is only tested.
-- **Spacing.** A gill is admitted to a gap only if that gap, measured along the ring around the stem, exceeds the spacing. Passing on the spacing that you chose, and rounding it to micrometers, is only tested.
-- **No crossing.** The gills keep their order around the stem, and no two pass through the same angle as they grow from one ring to the next. Ending some gills never moves, adds or ends another. For both of these rules, turning the angles into lines on the paper is only tested.
-- **The stem.** No spore is released from the cap's stem, at any point of any gill or pore. Each line is checked against the stem as it grows, and is left out if it would touch. It's proved that this check is enough, and that only lines that passed it shed spores. That it never cuts a gill short is only tested. The proof ends where a spore is released, and doesn't follow its fall.
-- **A longer night.** Each pixel counts just the spores that land on it in the hours given, to the nearest minute, so it has at least as many after a longer night. The picture keeps its size, and each pixel's red, green and blue can only move toward the spores' color. That the command saves this picture, and uses the hours for nothing else, is only tested.
+The proofs start from options that have already been read. That each option on the command line or a plate's line reaches the right cap, and that the saved files hold what was worked out, is only tested.
+
+- **Your radii.** The curve from one radius to the next starts on the first, stays between the two to within a billionth, and is level if they're equal. That's before any roughness, and is proved of the radii's logarithms. Picking each pair, and turning the curve into a rim on the paper, is only tested.
+- **Spacing and crossing.** Gills grow outward, one ring around the stem at a time. A new one starts only in a gap that exceeds the spacing, measured along its ring. They keep their order around the stem and never cross between rings, and ending one doesn't move or end another. All that is proved of the gills' angles. Turning those into lines on the paper, rounding the spacing to micrometers, and the spacing of pores are only tested.
+- **The stem.** No spore is released from the stem, at any point of any gill or pore. A line that would touch the stem is left out, and that this never cuts a gill short is only tested. For a single cap, so is keeping spores from landing under the stem.
+- **A longer night, for a single cap.** Each pixel counts just the spores that land on it in the hours given, to the nearest minute, so it has at least as many after a longer night. The picture keeps its size, and each pixel's red, green and blue can only move toward the spores' color. That the hours change nothing else, such as the gills, is only tested.
 - **Stopping early.** Nothing is saved until both pictures are made, so Ctrl-C while the spores fall leaves the earlier pair alone, and so does a refused plate.
-- **A plate's layout.** A plate that's accepted has a cap for each of its lines. Each cap has passed the check that it fits the sheet, and each pair the check that they don't overlap, whose answer is the same in either order. That those checks measure the real shapes, and refuse nothing that fits, is only tested.
-- **A plate's spores.** Each pixel counts just the spores that land on it in their own cap's time, and adds up their colors. The order of the caps never changes those totals, and a longer night for one cap or for all leaves each cap at least as many spores on each pixel. No spore rests under any stem, and a stem moves no spore: it only stops those that would land under it. Getting each cap's place, stem, color and hours from its line is only tested, and so is mixing the totals into a color.
-- **Chosen seeds.** In one batch, two places on the sheet get different seeds if they're at least 0.3 mm apart, across or down. That the stems of an accepted plate are always that far apart is only tested. Another batch gives every place another seed. With `--vary`, a cap's description has its line's own seed, or else the one for its place, and stays the same once that seed is added to the line's options. Reading the line's words, and reporting the seed in the diagram, is only tested.
+- **A plate's layout.** A plate that's accepted has a cap for each line that was found in its file. Finding those lines, and skipping comments, is only tested. Each cap has passed the check that it fits the sheet, and each pair the check that they don't overlap, whose answer is the same in either order. That those checks measure the real shapes, and refuse nothing that fits, is only tested.
+- **A plate's spores.** Each pixel counts just the spores that land on it in their own cap's hours, and adds up their colors. The order of the caps never changes those totals. A longer night, for one cap or for all, leaves each cap at least as many spores on each pixel. A stem stops every spore that would land under it, and moves no other. Mixing a pixel's totals into a color is only tested.
+- **Chosen seeds.** In one batch, two places get different seeds if they're at least 0.3 mm apart, across or down. Another batch gives every place another seed. A line keeps its own seed, and giving a line the seed that was chosen for it leaves its cap's description the same. That an accepted plate's stems are always that far apart, and that the diagram reports the right seed, is only tested.
 
 ## What's only tested
 - **The rim** of a cap with no roughness passes through generated radii, stays between each pair and has no corner. The five named outlines keep their pictures, byte for byte, with two sets of options each.
