@@ -447,6 +447,30 @@ test "a plate is refused just where its caps overlap or leave the sheet" with sc
   })
 }
 
+test "a plate is the same with carriage returns as with line feeds" with scenarios {
+  lines = "--at 50,50 --color red\n--at 150,50\n--at 100,200\n"
+  with_tool(() => {
+    expect run_on_plate(lines.replace("\n", "\r"), "--pixels 300") == CommandResult {}
+    with_returns = saved_pair()
+    for line in 1..=3 { expect with_returns.1.count("<g id=\"line-{line}\" ") == 1 }
+    expect run_on_plate(lines, "--pixels 300") == CommandResult {}
+    expect saved_pair() == with_returns
+  })
+}
+
+test "a bad line is named among mixed line endings, and two joined lines are bad" with scenarios {
+  (contents, message) = each(
+    (
+      "--at 50,50\r\n# Next\r--at 150,50\n\r--at 100,200 --size 2\r\n",
+      "line 5: --size: must be from 5 to 400",
+    ),
+    ("--at 150,220\n--at 40,40 --size 30 --pores --at 100,100\n", "line 2: --at was given twice"),
+  )
+  with_tool(() => {
+    expect run_on_plate(contents, "--pixels 100") == refusal(message)
+  })
+}
+
 test "no picture is saved over the plate's file, or over the other" with scenarios {
   over_plate = refusal("a picture would be saved over the plate's file")
   (name, arguments, expected) = each(
