@@ -76,3 +76,60 @@ test "a chosen seed ignores the other lines, and all of its own but the place" (
   expect seeds_of(["--at 20,20 --seed {seed}", "--at 50,50"], batch) == [seed, seed]
   expect seeds_of(["--hours 9 --color red --turn 40 --size 9 --at '5e1, 50.0'"], batch) == [seed]
 }
+
+type Piece = place | joined_place | color | comment | line_feed | carriage_return
+
+// Writes a plate's file piece by piece. Also returns the line and the distance across of each place
+// that it gives outside comments.
+fn write_plate(pieces: [Piece]) -> (Text, List<(Int, F64)>) {
+  var contents = "", places = List<(Int, F64)>(), line = 1, is_blank = true, is_comment = false
+  for index, piece in pieces {
+    right = 15.0 + 22.0 * F64(index)
+    match piece {
+      :place => contents.add("--at {right},50 ")
+      :joined_place => contents.add("--at={right},50 ")
+      :color => contents.add("--color red ")
+      :comment => contents.add("# ")
+      :line_feed => contents.add("\n")
+      :carriage_return => contents.add("\r")
+    }
+
+    if piece is :place | :joined_place and not is_comment { places.push((line, right)) }
+    if piece is :comment and is_blank { is_comment = true }
+    is_blank = piece is :line_feed | :carriage_return
+    if is_blank {
+      is_comment = false
+      if not contents.ends_with("\r\n") { line += 1 }
+    }
+  }
+
+  (contents, places)
+}
+
+test "an accepted plate has one cap for each place that its file gives" (pieces: List<Piece>) {
+  (contents, places) = write_plate(pieces)
+  plate = Plate.lay_out(contents, disks, point(30.0 + 22.0 * F64(pieces.size), 100)) catch _ {
+    return
+  }
+
+  expect plate.caps.map(cap => (cap.line, cap.footprint.placement.at.x)) == places
+}
+
+type Ending = lf | cr | cr_lf
+
+test "good lines are accepted, however each ends" (lines: List<(Bool, Ending)>) {
+  (contents, places) = write_plate(lines.flat_map(((is_comment, ending)) => {
+    start: List<Piece> = if is_comment { [:comment, :place] } else { [:color, :place] }
+    end: List<Piece> = match ending {
+      :lf => [:line_feed]
+      :cr => [:carriage_return]
+      :cr_lf => [:carriage_return, :line_feed]
+    }
+
+    start + end
+  }))
+
+  if not (1 <= places.size <= most_caps) { return }
+  plate = Plate.lay_out(contents, disks, point(30.0 + 88.0 * F64(lines.size), 100))
+  expect plate.caps.map(cap => (cap.line, cap.footprint.placement.at.x)) == places
+}
