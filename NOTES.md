@@ -17,6 +17,7 @@ None.
 11. On a plate, a longer night for one cap or for all keeps every spore in the same place.
 12. No two caps on a plate get the same chosen seed.
 13. Writing a cap's reported seed on its line changes neither picture.
+14. An accepted plate has one cap for each place that its file gives outside comments.
 
 ## Other rules
 - The spacing is the threshold that a gap has to exceed, and not the usual gap. So a gap that has just been split is narrower than the spacing.
@@ -37,6 +38,7 @@ None.
 - One file named for both pictures is refused before anything is saved. But on a disk that ignores case, two spellings of a new name are refused only after the diagram is saved there.
 - It exits with 2 for a bad option, a stem outside the cap, a cap on which nothing has room to grow, or one file named for both pictures. It exits with 1 if a picture can't be saved.
 - A plate's line is split as a shell would split it, so a backslash escapes the next character. A comment may be indented, but can't follow a cap on its line, where `#` begins a color. A line that isn't UTF-8 is a bad line, unless it's a comment.
+- An option that's repeated has its last value, except for a line's `--at`.
 - A line can't turn off a `--pores` that's on the command line.
 - A refused plate gets a message for each line at fault, with the first thing that's wrong with it. Too many caps get just one, which names the line of the 101st.
 - A plate's pixels are square, and start at the sheet's top left corner. So rounding the shorter side moves the pictures' right or bottom edge by up to half a pixel. Whether a cap fits goes by `--sheet`, and not by that edge.

@@ -57,8 +57,8 @@ Then run:
 
     out/sporeprint --plate woodland.txt --draft 40 --draft-toward 80
 
-Each line is one cap. Blank lines and those that begin with `#` are skipped, and quotes hold a word together.
-- `--at RIGHT,DOWN` is required. It places the stem's center, in millimeters from the sheet's top left corner.
+Each line is one cap, and ends with a line feed, a carriage return, or the two in that order. Blank lines and those that begin with `#` are skipped, and quotes hold a word together.
+- `--at RIGHT,DOWN` is required, and a line that gives it twice is a bad line. It places the stem's center, in millimeters from the sheet's top left corner.
 - `--turn DEGREES`, from -360 to 360, turns the finished cap clockwise about its stem's center.
 - A line may also have `--outline`, `--size`, `--roughness`, `--stem`, `--stem-width`, `--spacing`, `--forking`, `--pores`, `--color`, `--hours` and `--seed`. On the command line, those are every line's defaults. So two lines grow the same specimen unless you give them different seeds, or use `--vary`.
 - The other options belong to the whole sheet, and go only on the command line.
@@ -102,6 +102,7 @@ The proofs start from options that have already been read. That each option on t
 - **A failed save.** A full disk, a bad name or a file that can't be written leaves both earlier pictures as they were.
 - The print thins toward the rim, and a split in the rim leaves no pale line beyond its end. The diagram's scale bar is whole, and as long as its label says.
 - Spores drift the way that the draft blows, and the same options give the same pictures.
+- **A plate's file.** In generated files with mixed line endings, comments and joined lines, an accepted plate has one cap for each place outside the comments, under the right line number.
 - **A cap on a plate** has the underside and the tone that it has alone, and its spores are those that it sheds alone, moved and turned. They drift the same way on the sheet however it's turned, and lie where the saved diagram has its gills or pores.
 - **Overlaps** agree with plain geometry for generated pairs of caps, which are brought to within 0.02 mm of touching. Rims, stems and the sheet's edges are also tried at 0.01 mm either side.
 - **A plate's diagram** has each cap's own parts and lines, no name twice, and a scale bar that's whole on any sheet. No picture is saved over the plate's file, even through a link.

@@ -25,10 +25,12 @@ pub data Line { number: Int, bytes: List<u8> }
 
 const byte_order_mark = "\u{feff}"
 
-// Leaves out the blank lines and the comments.
+// Leaves out the blank lines and the comments. A line ends with LF, CR or CR LF.
 pub fn cap_lines(contents: [u8]) -> List<Line> {
+  unmarked = contents.strip_prefix(byte_order_mark) else contents
+  with_line_feeds = unmarked.replace("\r\n", "\n").replace("\r", "\n")
   var lines = List<Line>(), number = 0
-  for line in (contents.strip_prefix(byte_order_mark) else contents).split('\n') {
+  for line in with_line_feeds.split('\n') {
     number += 1
     bytes = line.trim()
     if not bytes.is_empty() and not bytes.starts_with("#") { lines.push(Line { number, bytes }) }
@@ -49,6 +51,11 @@ pub fn Line.read(self, defaults: Recipe, batch: Int? = none) -> (Placement, Reci
   words = shlex.split(text) else fail BadLine { reason: "a quote is left open" }
   options = cli.parse<LineOptions>("sporeprint", words.map(word => word[..])) catch e {
     fail BadLine { reason: explain(e) }
+  }
+
+  // Any other option's last value wins, but a second place would lose a cap.
+  if words.count(word => word.cut('=').0 == "--at") > 1 {
+    fail BadLine { reason: "--at was given twice" }
   }
 
   (Placement.new(options.place(), options.turn), options.over(defaults, batch))

@@ -5,7 +5,7 @@ fn read_line(text: Str, defaults: Recipe = plain, batch: Int? = none) -> (Placem
 }
 
 test "blank lines and comments are skipped, but counted" {
-  end = each("\n", "\r\n")
+  end = each("\n", "\r", "\r\n")
   lines = ["\u{feff}# Woodland", "--at 1,2", "", " \t", "  # indented", " --at 3,4 "]
   expect cap_lines(lines.join(end) + each("", end))
     == [Line { number: 2, bytes: "--at 1,2".bytes }, Line { number: 6, bytes: "--at 3,4".bytes }]
@@ -50,6 +50,11 @@ test "a line has the defaults, except for what it says" {
     == Recipe { ..unusual, description: Description { ..unusual.description, size: 80 }, hours: 10 }
 }
 
+test "a repeated option has its last value" {
+  expect read_line("--size 9 --turn 5 --pores --at 1,2 --size 33 --turn 6 --pores")
+    == read_line("--at 1,2 --size 33 --turn 6 --pores")
+}
+
 test "a chosen seed is read as if it were on the line" (batch: Int) {
   chosen = seeds.choose(batch, point(7, 8.5))
   expect read_line("--at 7,8.5", unusual, batch) == read_line("--at 7,8.5 --seed {chosen}", unusual)
@@ -69,6 +74,8 @@ test reason_against {
   "--size 40"                => "--at is needed"
   "--at 5"                   => "--at must be two numbers, as in 70,80"
   "--at 5,inf"               => "--at must be two numbers, as in 70,80"
+  "--at 5,5 --at 5,5"        => "--at was given twice"
+  "--at=x '--at' 5,5"        => "--at was given twice"
   "--at 5,5 --turn 361"      => "--turn: must be from -360 to 360"
   "--at 5,5 --turn nan"      => "--turn has to be a number, such as 0.5 or 1e-8"
   "--at 5,5 --size 4"        => "--size: must be from 5 to 400"
