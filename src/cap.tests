@@ -18,5 +18,18 @@ test "the usual stem is inside the cap" (outline: Outline, roughness: Percent, s
   }
 }
 
+test "a rough fan with a short base keeps its rim, and has its stem at that base" {
+  (seed, size) = (each(1226, 1527, 2302, 4635), each(5.0, 80.0, 400.0))
+  cap = Cap.new(Description { outline: :named(:fan), size, roughness: 100, seed })
+  rim = Rim.new(:named(:fan), size, 1, seed)
+  for index, corner in cap.rim.corners {
+    expect (corner - cap.rim.hub - (rim.corners[index] - rim.hub)).length() < 1e-9
+  }
+
+  // Most rough fans have it 75% to 90% of the way from the hub to the bottom of the rim.
+  base = cap.rim.corners[360]
+  expect base.x.abs() < 1e-9 and 0.75 < cap.rim.hub.y / (cap.rim.hub.y - base.y) < 0.9
+}
+
 expect StemPosition.read("-3, 4.5") == StemPosition { right: -3, up: 4.5 }
 expect StemPosition.read(each("", "3", "3,", "3,4,5", "inf,0", "0,nan")) is none

@@ -313,6 +313,15 @@ test "a description that makes no sense is refused, and nothing is saved" with s
   })
 }
 
+test "a rough fan is refused only for a stem that was given" with scenarios {
+  fan = "--outline fan --roughness 100 --pixels 200"
+  with_tool(() => {
+    expect run_command("{fan} --seed 1226") == CommandResult {}
+    expect run_on_plate("--at 180,25\n", "--vary {fan} --size 20 --seed 19") == CommandResult {}
+    expect run_command("{fan} --seed 1226 --stem 0,-45") == refusal("--stem is outside the cap")
+  })
+}
+
 test "a picture that can't be saved is reported" with scenarios {
   with_tool(() => {
     expect run_command("--pixels 50 --diagram missing/a.svg") == CommandResult {
