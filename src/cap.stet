@@ -44,6 +44,9 @@ pub StemOutsideCap is Shown {
 pub type Cap { pub readonly rim: Rim, pub readonly stem_radius: F64 }
 
 pub fn Cap.new(description: Description) -> Cap {
+  // Only a stem that was given can be refused.
+  claim if description.stem is none { succeeds }
+
   Description { outline, size, roughness, seed, .. } = description
   rim = Rim.new(outline, size, F64(roughness) / 100.0, seed)
   stem = if description.stem is some(given) {

@@ -250,6 +250,12 @@ test "a named outline keeps its pictures, byte for byte" with scenarios {
   })
 }
 
+test "a fan whose usual stem is only just inside keeps its pictures" with scenarios {
+  with_tool(() => {
+    expect fingerprint("--outline fan --roughness 100 --seed 583") == "e3bab3097c063e0d"
+  })
+}
+
 test "pale spores get dark paper, unless another is chosen" with scenarios {
   with_tool(() => {
     pale = reds("--color white")

@@ -48,6 +48,8 @@ fn Outline.radii(self) -> List<F64> {
 
 // Where the stem goes if the user doesn't say. `rim` is this outline, traced at `size`.
 pub fn Outline.usual_stem(self, rim: Rim, size: F64) -> Point {
+  claim rim.contains(result)
+
   match self {
     :named(shape) => rim.hub + point(0, shape.stem_drop * size)
     :custom(_) => rim.hub

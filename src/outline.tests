@@ -1,3 +1,4 @@
+import ./cap { CapSize }
 import ./ruler { Line, is_inside_polygon, lines_around }
 import ./specimens { Steps }
 
@@ -100,6 +101,14 @@ test "a rim contains just what its polygon does" (outline: Outline, seed: Int) {
   for _ in 0..50 {
     place = point(rng.float() - 0.5, rng.float() - 0.5) * 80
     expect rim.contains(place) == is_inside_polygon(rim.corners, place)
+  }
+}
+
+// Roughness seldom distorts a rim much, so this gives each outline the rims of others too.
+test "the usual stem is inside any rim" (other: Outline, size: CapSize, seed: Int) {
+  rim = Rim.new(other, size, 1, seed)
+  for outline in [other] + Shape.all.map(shape => Outline.named(shape)) {
+    expect is_inside_polygon(rim.corners, outline.usual_stem(rim, size))
   }
 }
 
