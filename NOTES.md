@@ -18,6 +18,7 @@ None.
 12. No two caps on a plate get the same chosen seed.
 13. Writing a cap's reported seed on its line changes neither picture.
 14. An accepted plate has one cap for each place that its file gives outside comments.
+15. A stem that I didn't place is always inside the cap.
 
 ## Other rules
 - The spacing is the threshold that a gap has to exceed, and not the usual gap. So a gap that has just been split is narrower than the spacing.
@@ -31,12 +32,13 @@ None.
 - Gills don't fork within three spacings of the stem's center, or into a gap that needs more than one new gill. Shorter gills start there, even with `--forking 100`.
 - A gill ends at a notch in the rim, however narrow, and shorter ones start beyond it if they have room. A pore beside one shrinks or closes.
 - The stem's center has to be inside the rim, but its side may stick out.
+- If roughness leaves a fan's usual place for the stem outside the rim, the stem goes four fifths of the way down from the point that the radii start at to the rim, as on a smooth fan. A usual place that's only just inside is kept.
 - Hours are rounded to whole minutes, and the cap sheds at a steady rate. Zero hours leave bare paper.
 - `--pixels` and the draft don't change the underside. A larger picture has more and finer spores, so "the same place" compares two nights whose other options are the same.
 - A draft lengthens a single cap's sheet downwind, but not a plate's. Spores that blow past the edge are lost.
 - Existing pictures are replaced only once both new ones are written out, the diagram just before the print. Only a kill or a disk fault in that moment leaves one new and one old. A print that goes down a pipe is sent before the diagram is saved.
 - One file named for both pictures is refused before anything is saved. But on a disk that ignores case, two spellings of a new name are refused only after the diagram is saved there.
-- It exits with 2 for a bad option, a stem outside the cap, a cap on which nothing has room to grow, or one file named for both pictures. It exits with 1 if a picture can't be saved.
+- It exits with 2 for a bad option, a `--stem` outside the cap, a cap on which nothing has room to grow, or one file named for both pictures. It exits with 1 if a picture can't be saved.
 - A plate's line is split as a shell would split it, so a backslash escapes the next character. A comment may be indented, but can't follow a cap on its line, where `#` begins a color. A line that isn't UTF-8 is a bad line, unless it's a comment.
 - An option that's repeated has its last value, except for a line's `--at`.
 - A line can't turn off a `--pores` that's on the command line.

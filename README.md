@@ -88,6 +88,7 @@ The proofs start from options that have already been read. That each option on t
 - **Your radii.** The curve from one radius to the next starts on the first, stays between the two to within a billionth, and is level if they're equal. That's before any roughness, and is proved of the radii's logarithms. Picking each pair, and turning the curve into a rim on the paper, is only tested.
 - **Spacing and crossing.** Gills grow outward, one ring around the stem at a time. A new one starts only in a gap that exceeds the spacing, measured along its ring. They keep their order around the stem and never cross between rings, and ending one doesn't move or end another. All that is proved of the gills' angles. Turning those into lines on the paper, rounding the spacing to micrometers, and the spacing of pores are only tested.
 - **The stem.** No spore is released from the stem, at any point of any gill or pore. A line that would touch the stem is left out, and that this never cuts a gill short is only tested. For a single cap, so is keeping spores from landing under the stem.
+- **A stem that you didn't place** is never refused as outside the cap. That its center is inside the rim is checked on every call, and that this check never stops the program is only tested.
 - **A longer night, for a single cap.** Each pixel counts just the spores that land on it in the hours given, to the nearest minute, so it has at least as many after a longer night. The picture keeps its size, and each pixel's red, green and blue can only move toward the spores' color. That the hours change nothing else, such as the gills, is only tested.
 - **Stopping early.** Nothing is saved until both pictures are made, so Ctrl-C while the spores fall leaves the earlier pair alone, and so does a refused plate.
 - **A plate's layout.** A plate that's accepted has a cap for each line that was found in its file. Finding those lines, and skipping comments, is only tested. Each cap has passed the check that it fits the sheet, and each pair the check that they don't overlap, whose answer is the same in either order. That those checks measure the real shapes, and refuse nothing that fits, is only tested.

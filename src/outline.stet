@@ -50,10 +50,17 @@ fn Outline.radii(self) -> List<F64> {
 pub fn Outline.usual_stem(self, rim: Rim, size: F64) -> Point {
   claim rim.contains(result)
 
-  match self {
+  usual = match self {
     :named(shape) => rim.hub + point(0, shape.stem_drop * size)
     :custom(_) => rim.hub
   }
+
+  if rim.contains(usual) { return usual }
+
+  // Roughness has drawn the base up past that place. A smooth fan's stem is this far along to it.
+  near_base = rim.hub.mix(rim.corners[rim.corners.size / 2], 0.8)
+  if not rim.contains(near_base) { panic("a rim contains the way from its hub to each corner") }
+  near_base
 }
 
 const least_corners = 720  // This many makes a polygon look like a curve.
