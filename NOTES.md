@@ -1,7 +1,7 @@
 # Notes
 
 ## Open questions
-None.
+- **Is it all right that a very small lone print is darker than the same cap on a plate, even at the same pixels to a millimeter?** Alone, a cap's spores are rounded up to a whole number each minute. At 50 pixels that makes about 4% for a round cap, and 11% for a thin one. Mending it would change saved pictures, so it stays, and README.md gives the figures.
 
 ## Rules that must always hold
 1. A new gill starts only where the gap exceeds the spacing that I chose.
@@ -19,6 +19,7 @@ None.
 13. Writing a cap's reported seed on its line changes neither picture.
 14. An accepted plate has one cap for each place that its file gives outside comments.
 15. A stem that I didn't place is always inside the cap.
+16. A cap on a plate has the tone that it has alone at the same pixels to a millimeter, apart from the open question above.
 
 ## Other rules
 - The spacing is the threshold that a gap has to exceed, and not the usual gap. So a gap that has just been split is narrower than the spacing.

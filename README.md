@@ -39,7 +39,7 @@ In the diagram, gills that start at the stem are dark brown, shorter ones are ta
 A print takes a second or two. The time grows with the hours and with the picture's area, so ten hours at 6000 pixels take about 20 seconds, and longer in a draft.
 
 ## A plate of several caps
-A plate shows its caps at one scale, each at its true size and in the tone that it has alone. Save this as woodland.txt:
+A plate shows its caps at one scale, each at its true size and in the tone that it has alone at the same pixels to a millimeter (see [Tone and pixels](#tone-and-pixels)). Save this as woodland.txt:
 
     # Woodland
     --at 62,68 --size 90 --color '#b5761a' --outline wavy --forking 100 --spacing 2
@@ -70,6 +70,29 @@ In the diagram, the cap on line 3 is a group named `line-3`, which holds `line-3
 A plate is refused if it has a bad line, a cap that would be refused alone, a rim or stem past the edge of the sheet, or two caps that overlap by their real shapes. The command then names the lines at fault, saves nothing and exits with 2. It also exits with 2 for no caps or too many, or if a picture would be saved over the plate's file, and with 1 if that file can't be read.
 
 The time and memory go by the paper that the caps cover. A hundred 10 mm caps at 6000 pixels take 2 seconds and under 200 MB. A square meter that's packed with pores at the finest spacing takes about a minute and over 5 GB.
+
+## Tone and pixels
+A cap has no single tone. Coarse pixels spread its spores over the pale lines under its gills or between its pores, so it prints darker. A plate usually has coarser pixels than a lone print: the default one has 5.4 to a millimeter, where a 50 mm cap alone has 24.6.
+
+This is how much more paper a cap hides on the default sheet than alone at the default 1600 pixels. It was measured with `--size 50`, in black on white, after ten hours.
+
+| The plate's `--pixels` | Pixels to a mm | Pores, `--spacing 0.3` | Gills, `--spacing 0.3` | Pores, default spacing | Gills, default spacing |
+|-|-|-|-|-|-|
+| 800 | 2.7 | 31% | 7% | 12% | 5% |
+| 1600 | 5.4 | 23% | 6% | 4% | 2% |
+| 3000 | 10.1 | 10% | 4% | 1% | 0.5% |
+| 4500 | 15.2 | 4% | 2% | 0.3% | 0.2% |
+| 6000 | 20.2 | 1.3% | 0.7% | 0.1% | 0.1% |
+
+**To bring a plate near the lone print's tone,** give it about 15 pixels to a millimeter for the finest pores, which is `--pixels 4500` on the default sheet. That's within 4% for this cap, and 6000 is within 2%. At the default spacing, 3000 is within about 1%. A smaller cap has finer pixels alone, so at 20 mm the finest pores are still 4% darker at 6000. A large one has coarser pixels alone, and can be paler on a fine plate. A sheet that's over 400 mm long can't reach 15 pixels to a millimeter.
+
+**To preview a cap's tone on your plate,** print it alone with no draft, and with `--pixels` set to 1.3 × its size × the plate's pixels ÷ the sheet's longer side. For a 50 mm cap on the default plate, that's 1.3 × 50 × 1600 ÷ 297:
+
+    out/sporeprint --size 50 --pores --spacing 0.3 --pixels 350
+
+For every entry in the table, such a preview is within 0.3% of the plate. But a very small lone print is darker than the plate, since its spores are rounded up to a whole number each minute. At 50 pixels, a round cap hides up to about 4% less paper on the plate, or 7% after one hour, and a thin cap of two lobes 11%, or 15%. At 350 pixels, those are all within about 1%.
+
+So if the preview would have under 200 pixels, preview a plate of just that cap's line, with the same `--sheet` and `--pixels`. Do the same for a draft, or a stem that sticks out past the cap's width or height, since those enlarge the lone picture's frame.
 
 ## Different specimens
 With `--vary`, each cap whose line has no `--seed` gets one of its own, which acts just as if you'd written it there. The command line's `--seed` then picks the batch, so try another for other specimens, or if one of them doesn't fit:
@@ -104,7 +127,8 @@ The proofs start from options that have already been read. That each option on t
 - The print thins toward the rim, and a split in the rim leaves no pale line beyond its end. The diagram's scale bar is whole, and as long as its label says.
 - Spores drift the way that the draft blows, and the same options give the same pictures.
 - **A plate's file.** In generated files with mixed line endings, comments and joined lines, an accepted plate has one cap for each place outside the comments, under the right line number.
-- **A cap on a plate** has the underside and the tone that it has alone, and its spores are those that it sheds alone, moved and turned. They drift the same way on the sheet however it's turned, and lie where the saved diagram has its gills or pores.
+- **A cap's tone on a plate** is within 1% of its tone alone at the same pixels to a millimeter, for the finest pores and gills at 2, 5.4 and 20 of those. It's within 5% of the smallest lone print's.
+- **A cap on a plate** has the underside that it has alone, and its spores are those that it sheds alone, moved and turned. They drift the same way on the sheet however it's turned, and lie where the saved diagram has its gills or pores.
 - **Overlaps** agree with plain geometry for generated pairs of caps, which are brought to within 0.02 mm of touching. Rims, stems and the sheet's edges are also tried at 0.01 mm either side.
 - **A plate's diagram** has each cap's own parts and lines, no name twice, and a scale bar that's whole on any sheet. No picture is saved over the plate's file, even through a link.
 - **A varied plate** has different rims and gills from cap to cap, and the same print with its lines reversed. Writing some or all of the reported seeds on their lines changes neither picture. Without `--vary`, a plate keeps its pictures, byte for byte, with two sets of options.

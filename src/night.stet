@@ -60,7 +60,7 @@ pub fn Night.on_plate(underside: Underside, draft: Draft, sheet: Sheet, seed: In
   Night { ..Night.new(underside, draft, sheet, seed), rate }
 }
 
-// A larger picture gets more and finer spores, so that its tone is the same.
+// A larger picture gets more and finer spores, so that each pixel gets about as many.
 fn spores_per_minute(underside: Underside, sheet: Sheet) -> F64 {
   // Each face dusts a strip that's about half the spacing wide.
   pixels = underside.faces.area() * underside.spacing / 2.0 / (sheet.pixel_size * sheet.pixel_size)
