@@ -2,7 +2,7 @@
 import codec
 import sha256
 import server/scenarios {
-  CommandResult, main_host, read_file, read_file_bytes, run_command, write_file,
+  CommandResult, check_concurrent, main_host, read_file, read_file_bytes, run_command, write_file,
 }
 import ./overlay { Diagram, Overlay, Print, Tone }
 import ./plane { bearing }
@@ -389,6 +389,13 @@ test "a bad name for one picture leaves the other alone" with scenarios {
     expect run_command("{small_cap} --pixels 50 --seed 2 {bad_option}").exit_code == 1
     expect saved_pair() == earlier
   })
+}
+
+const tiny_cap = "--size 10 --spacing 2 --hours 1 --pixels 50"
+
+test "two runs at once leave one run's pair" with scenarios {
+  set_time_limit(120s)
+  with_tool(() => check_concurrent("{tiny_cap} --seed 1", "{tiny_cap} --seed 2"))
 }
 
 fn run_on_plate(contents: Str, arguments: Str) -> CommandResult {
