@@ -1,8 +1,10 @@
 // These tests run the real main on a simulated machine.
 import codec
 import sha256
+import tasks
 import server/scenarios {
-  CommandResult, check_concurrent, main_host, read_file, read_file_bytes, run_command, write_file,
+  CommandResult, check_concurrent, main_host, read_file, read_file_bytes, remove_file, run_command,
+  write_file,
 }
 import ./overlay { Diagram, Overlay, Print, Tone }
 import ./plane { bearing }
@@ -396,6 +398,58 @@ const tiny_cap = "--size 10 --spacing 2 --hours 1 --pixels 50"
 test "two runs at once leave one run's pair" with scenarios {
   set_time_limit(120s)
   with_tool(() => check_concurrent("{tiny_cap} --seed 1", "{tiny_cap} --seed 2"))
+}
+
+// Pictures in two folders, which links and a linked folder also lead to.
+fn make_two_folders() {
+  main_host().run_function(() => {
+    {
+      for name in ["one", "two", "links"] { io.make_folders("./{name}") }
+      file_details.make_symlink("../one/a", "links/a")
+      file_details.make_symlink("../two/b", "links/b")
+      file_details.make_symlink("one", "alias")
+    } catch _ {
+      panic("the disk has room")
+    }
+  })
+}
+
+test "runs at once take turns however their files are spelled, and all succeed" with scenarios {
+  set_time_limit(120s)
+  files = each(
+    "--print one/a --diagram two/b",
+    "--print alias/a --diagram one/../two/b",
+    "--print links/a --diagram links/b",
+    "--print two/b --diagram one/a",
+    "--print one/c --diagram two/d",
+    "--print two/c --diagram one/d",
+    "--print one/a --diagram two/b --plate plate.txt",
+  )
+  with_tool(() => {
+    make_two_folders()
+    write_file("plate.txt", "--at 50,50")
+    check_concurrent("{tiny_cap} --print one/a --diagram two/b", "{tiny_cap} --seed 2 {files}")
+  })
+}
+
+test "three runs at once leave one run's pair, in any order" with scenarios {
+  set_time_limit(120s)
+  commands = [1, 2, 3].map(seed => "{tiny_cap} --seed {seed}")
+  has_earlier_pair = each(false, true)
+  with_tool(() => {
+    pairs = commands.map(command => {
+      expect run_command(command) == CommandResult {}
+      saved_pair()
+    })
+
+    if not has_earlier_pair {
+      for name in ["print.ppm", "underside.svg"] { remove_file(name) }
+    }
+
+    results = simulate(only: [], () => tasks.map_index(3, index => run_command(commands[index])))
+    expect results.all(result => result.exit_code == 0) and pairs.has(saved_pair())
+    expect main_host().edit_disk(disk => disk.files.size) == 2
+  })
 }
 
 fn run_on_plate(contents: Str, arguments: Str) -> CommandResult {
