@@ -20,6 +20,7 @@
 14. An accepted plate has one cap for each place that its file gives outside comments.
 15. A stem that I didn't place is always inside the cap.
 16. A cap on a plate has the tone that it has alone at the same pixels to a millimeter, apart from the open question above.
+17. When runs save to the same two files, however they're spelled, the pair that's left is from one run.
 
 ## Other rules
 - The spacing is the threshold that a gap has to exceed, and not the usual gap. So a gap that has just been split is narrower than the spacing.
@@ -38,6 +39,8 @@
 - `--pixels` and the draft don't change the underside. A larger picture has more and finer spores, so "the same place" compares two nights whose other options are the same.
 - A draft lengthens a single cap's sheet downwind, but not a plate's. Spores that blow past the edge are lost.
 - Existing pictures are replaced only once both new ones are written out, the diagram just before the print. Only a kill or a disk fault in that moment leaves one new and one old. A print that goes down a pipe is sent before the diagram is saved.
+- Runs take turns by an `flock` on one of the pictures' folders, so one also waits for any other program that holds that lock, and says so after ten seconds. There are no turns if either picture goes to a pipe or a device, if its folder can't be read, or if the disk has no locks. On a network disk, they may only hold on one machine.
+- A run that's killed while saving may leave a hidden file, which the next save of that picture removes.
 - One file named for both pictures is refused before anything is saved. But on a disk that ignores case, two spellings of a new name are refused only after the diagram is saved there.
 - It exits with 2 for a bad option, a `--stem` outside the cap, a cap on which nothing has room to grow, or one file named for both pictures. It exits with 1 if a picture can't be saved.
 - A plate's line is split as a shell would split it, so a backslash escapes the next character. A comment may be indented, but can't follow a cap on its line, where `#` begins a color. A line that isn't UTF-8 is a bad line, unless it's a comment.

@@ -4,4 +4,6 @@ stet 55 sha384:26ddffcae810c9e652173bd82c143449b901fbec22662ef3d37be99e9c436ea6b
 limits src/main.stet
   may run nothing
   may read $--plate
-  may edit $--diagram, underside.svg, $--print, print.ppm
+  // Runs take turns by locking a picture's folder, which counts as editing it and may be anywhere.
+  // The claims in src/main.stet keep saving to the two pictures.
+  may edit $--diagram, underside.svg, $--print, print.ppm, /

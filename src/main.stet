@@ -102,6 +102,29 @@ fn is_one_file(first: Path, second: Path) -> Bool {
   io.is_within(first_target, second_target) and io.is_within(second_target, first_target)
 }
 
+// Keeps out other runs that save to these two files, until the result is dropped. A folder holds
+// the lock, since the files may be missing and get replaced.
+fn take_turn(first: Path, second: Path) -> io.Lock? {
+  // A pipe or a device leaves no pair to mix up, and its reader could keep other runs waiting.
+  if is_stream(first) or is_stream(second) { return none }
+
+  file_details.with_parent(file_details.resolve_link(first), (one, _) => {
+    file_details.with_parent(file_details.resolve_link(second), (other, _) => {
+      // Every run picks the same folder, whichever picture it saves there.
+      if identity(one) <= identity(other) { one.lock() } else { other.lock() }
+    })
+  }) catch io.Error { reason: :denied | :unsupported, .. } {
+    none  // A folder that can't be locked may still take the pictures.
+  }
+}
+
+fn is_stream(path: Path) -> Bool { io.stat(path) is some(found) and found.kind is not :file }
+
+fn identity(folder: io.Folder) -> (Int, Int) {
+  details = file_details.metadata_of(folder)
+  (details.device, details.inode)
+}
+
 // Writes a file out in full, calls `other_save`, and only then puts the file in place. So if either
 // can't be written, neither is replaced.
 fn save_after(path: Path, contents: [u8], other_save: fn() fails io.Error | SameFile) {
@@ -124,7 +147,7 @@ fn run(options: Options) {
   // Stopping it during the slow work can't leave a new picture beside an old one.
   claim before io.save_or_print(_, _) { print.after returned _ and diagram.draw returned _ }
   claim before save_after(_, _, _) { print.after returned _ and diagram.draw returned _ }
-  claim never uses files except [files.read, io.save_or_print, save_after]
+  claim never uses files except [files.read, io.save_or_print, save_after, take_turn]
 
   grown = Underside.grow(Cap.new(options.description()), options.habit())
   paper = Sheet.under(grown.cap, options.breeze(), options.pixels)
@@ -143,7 +166,7 @@ fn run_plate(options: Options, plate_path: Path) {
     Plate.lay_out returned _ and print.of_dust returned _ and diagram.draw_plate returned _
   }
 
-  claim never uses files except [files.read, io.save_or_print, save_after]
+  claim never uses files except [files.read, io.save_or_print, save_after, take_turn]
 
   contents = io.read(plate_path)
   if is_one_file(options.print_path(), plate_path) { fail OverPlate {} }
@@ -168,6 +191,14 @@ fn run_plate(options: Options, plate_path: Path) {
 }
 
 fn save_both(options: Options, picture: [u8], drawing: Str) {
+  // package.stet can't name the pictures' folders, so this is what limits where files are saved.
+  claim before save_after(path, _, _) { identical(path, options.print_path()) }
+  claim before io.save_or_print(path, _) {
+    path is some(named)
+      and (identical(named, options.print_path()) or identical(named, options.diagram_path()))
+  }
+
+  _turn = take_turn(options.print_path(), options.diagram_path())
   save_after(options.print_path(), picture, () => {
     io.save_or_print(options.diagram_path(), add => add(drawing))
 

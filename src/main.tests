@@ -429,6 +429,7 @@ test "runs at once take turns however their files are spelled, and all succeed" 
     make_two_folders()
     write_file("plate.txt", "--at 50,50")
     check_concurrent("{tiny_cap} --print one/a --diagram two/b", "{tiny_cap} --seed 2 {files}")
+    expect run_command("{tiny_cap} {files}") == CommandResult {}
   })
 }
 
@@ -449,6 +450,23 @@ test "three runs at once leave one run's pair, in any order" with scenarios {
     results = simulate(only: [], () => tasks.map_index(3, index => run_command(commands[index])))
     expect results.all(result => result.exit_code == 0) and pairs.has(saved_pair())
     expect main_host().edit_disk(disk => disk.files.size) == 2
+  })
+}
+
+test "a folder that can't be locked still takes the pictures" with scenarios {
+  is_readable = each(true, false)
+  with_tool(() => {
+    make_two_folders()
+    if is_readable {
+      main_host().edit_disk(disk => { disk.has_flock = false })
+    } else {
+      main_host().run_function(() => {
+        file_details.chmod("one", 0o300) catch _ { panic("the folder is there") }
+      })
+    }
+
+    expect run_command("{tiny_cap} --print one/a --diagram one/b") == CommandResult {}
+    expect saved("one/b").contains("</svg>")
   })
 }
 
