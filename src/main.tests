@@ -339,6 +339,19 @@ test "a picture that can't be saved is reported" with scenarios {
   })
 }
 
+// Letting these spores fall would take far longer than a test may.
+const long_night = "--pixels 6000 --hours 72 --draft 100"
+
+test "a missing folder is reported before any spores fall" with scenarios {
+  (arguments, path) =
+    each(("--print", "nodir/x.ppm"), ("--plate plate.txt --sheet 100,100 --diagram", "nodir/x.svg"))
+  with_tool(() => {
+    write_file("plate.txt", "--at 50,50\n")
+    expect run_command("{long_night} {arguments} {path}")
+      == CommandResult { exit_code: 1, stderr: "sporeprint: \"{path}\": no such file or folder\n" }
+  })
+}
+
 fn saved_pair() -> (Print, Text) { (saved_print(), saved("underside.svg")) }
 
 const small_cap = "--size 20 --spacing 3 --hours 1"
