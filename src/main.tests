@@ -466,6 +466,51 @@ test "three runs at once leave one run's pair, in any order" with scenarios {
   })
 }
 
+test "any name that's a folder, or has none, is reported before any spores fall" with scenarios {
+  option = each("--print", "--diagram")
+  plate = each("", "--plate plate.txt --sheet 100,100")
+  with_tool(() => {
+    make_two_folders()
+    write_file("plate.txt", "--at 50,50")
+    main_host().run_function(() => {
+      file_details.make_symlink("nodir/x", "dangling") catch _ { panic("the disk has room") }
+    })
+
+    expect run_command(tiny_cap) == CommandResult {}
+    earlier = main_host().edit_disk(disk => copy disk.files)
+    for (reason, paths) in [
+      ("no such file or folder", ["one/nodir/x", "nodir/../x", "nodir/", "nodir/.", "dangling"]),
+      ("it isn't a folder", ["plate.txt/x", "plate.txt/x/y", "plate.txt/x/", "plate.txt/x/."]),
+      ("it's a folder", ["one", "one/", "one/..", "alias", "."]),
+    ] {
+      for path in paths {
+        expect run_command("{long_night} {plate} {option} {path}")
+          == CommandResult { exit_code: 1, stderr: "sporeprint: \"{path}\": {reason}\n" }
+      }
+    }
+
+    expect main_host().edit_disk(disk => copy disk.files) == earlier
+  })
+}
+
+test "a refusal comes before a missing folder" with scenarios {
+  with_tool(() => {
+    write_file("plate.txt", "--at 50,50")
+    for arguments in [
+      "--size 4",
+      "--stem 50,0",
+      "--stem-width 100",
+      "--diagram nodir/x",
+      "--plate plate.txt --size 200",
+      "--plate plate.txt --stem-width 90",
+      "--plate plate.txt --diagram nodir/x",
+      "--plate plate.txt --diagram plate.txt",
+    ] {
+      expect run_command("--pixels 50 --print nodir/x {arguments}").exit_code == 2
+    }
+  })
+}
+
 test "a folder that can't be locked still takes the pictures" with scenarios {
   is_readable = each(true, false)
   with_tool(() => {
