@@ -42,7 +42,8 @@
 - Runs take turns by an `flock` on one of the pictures' folders, so one also waits for any other program that holds that lock, and says so after ten seconds. There are no turns if either picture goes to a pipe or a device, if its folder can't be read, or if the disk has no locks. On a network disk, they may only hold on one machine.
 - A run that's killed while saving may leave a hidden file, which the next save of that picture removes.
 - One file named for both pictures is refused before anything is saved. But on a disk that ignores case, two spellings of a new name are refused only after the diagram is saved there.
-- It exits with 2 for a bad option, a `--stem` outside the cap, a cap on which nothing has room to grow, or one file named for both pictures. It exits with 1 if a picture can't be saved.
+- It exits with 2 for a bad option, a `--stem` outside the cap, a cap on which nothing has room to grow, or one file named for both pictures. Those come before a missing folder. It exits with 1 if a picture can't be saved.
+- A full disk, or a file or folder that can't be written, is found only after the spores have fallen.
 - A plate's line is split as a shell would split it, so a backslash escapes the next character. A comment may be indented, but can't follow a cap on its line, where `#` begins a color. A line that isn't UTF-8 is a bad line, unless it's a comment.
 - An option that's repeated has its last value, except for a line's `--at`.
 - A line can't turn off a `--pores` that's on the command line.

@@ -38,6 +38,8 @@ In the diagram, gills that start at the stem are dark brown, shorter ones are ta
 
 A print takes a second or two. The time grows with the hours and with the picture's area, so ten hours at 6000 pixels take about 20 seconds, and longer in a draft.
 
+If a picture's folder is missing, or its name is itself a folder, the command says so before any spores fall, and exits with 1.
+
 You can start several runs at once. They take turns to save, so if they name the same two files, the pair that's left is from one of them.
 
 ## A plate of several caps
@@ -125,7 +127,7 @@ The proofs start from options that have already been read. That each option on t
 - **On the paper,** gills never cross and start only in wide enough gaps, and pores keep their spacing. Both fill the cap, and stay inside it along their whole length, even at a notch. This is measured on generated caps up to the limit of 1,333 spacings across for gills, and up to 150 for pores. Both are also measured on caps of arcs and sudden dips, and on the largest cap at the finest spacing.
 - **The two pictures match.** The diagram shows what grew. When the saved print of a lopsided cap is laid over its saved diagram, the spores lie beside the gills or within the pores, and none lies under the stem.
 - **The saved print** only deepens overnight, for generated caps, colors and drafts, up to 72 hours.
-- **A failed save.** A full disk, a bad name or a file that can't be written leaves both earlier pictures as they were.
+- **A failed save.** A full disk, a bad name or a file that can't be written leaves both earlier pictures as they were. A missing folder, or a name that's a folder, is reported before any spores fall, and after any refusal.
 - **Runs at once** all succeed, and leave one run's pair and no other file, however the names are spelled. A run that's killed, or is waiting for a pipe's reader, doesn't hold up another.
 - The print thins toward the rim, and a split in the rim leaves no pale line beyond its end. The diagram's scale bar is whole, and as long as its label says.
 - Spores drift the way that the draft blows, and the same options give the same pictures.

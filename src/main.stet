@@ -102,6 +102,21 @@ fn is_one_file(first: Path, second: Path) -> Bool {
   io.is_within(first_target, second_target) and io.is_within(second_target, first_target)
 }
 
+// Fails if a picture's name is a folder, or if its folder is missing. It changes nothing.
+fn check_destination(path: Path) {
+  if io.stat(path) is some(found) {
+    if found.kind is :folder { fail io.error(path, :is_folder) }
+    return
+  }
+
+  // A link into a missing folder can't be resolved.
+  target = file_details.resolve_link(path)
+  file_details.with_parent(target, (_, _) => {}) catch io.Error(failure) {
+    // Whether anything else stops it is for the save to say.
+    if failure.reason is :missing | :not_folder { fail io.error(path, failure.reason) }
+  }
+}
+
 // Keeps out other runs that save to these two files, until the result is dropped. A folder holds
 // the lock, since the files may be missing and get replaced.
 fn take_turn(first: Path, second: Path) -> io.Lock? {
@@ -143,15 +158,30 @@ fn save_after(path: Path, contents: [u8], other_save: fn() fails io.Error | Same
   }
 }
 
+fn Options.check_destinations(self) {
+  check_destination(@print_path())
+  check_destination(@diagram_path())
+}
+
 fn run(options: Options) {
+  // No spores fall until both pictures have somewhere to go.
+  claim before print.after(_, _, _, _) { Options.check_destinations returned _ }
+
   // Stopping it during the slow work can't leave a new picture beside an old one.
   claim before io.save_or_print(_, _) { print.after returned _ and diagram.draw returned _ }
   claim before save_after(_, _, _) { print.after returned _ and diagram.draw returned _ }
-  claim never uses files except [files.read, io.save_or_print, save_after, take_turn]
+  claim never uses files except [
+    files.read,
+    io.save_or_print,
+    save_after,
+    take_turn,
+    check_destination,
+  ]
 
   grown = Underside.grow(Cap.new(options.description()), options.habit())
   paper = Sheet.under(grown.cap, options.breeze(), options.pixels)
   if is_one_file(options.print_path(), options.diagram_path()) { fail SameFile {} }
+  options.check_destinations()
 
   fall = Night.new(grown, options.breeze(), paper, options.seed)
   paper_color: Color = options.paper else print.paper_for([options.spore_color()])
@@ -160,13 +190,22 @@ fn run(options: Options) {
 }
 
 fn run_plate(options: Options, plate_path: Path) {
+  // No spores fall until both pictures have somewhere to go.
+  claim before plate_night.deposit(_, _, _) { Options.check_destinations returned _ }
+
   // A plate that's refused, or stopped during the slow work, saves nothing.
   claim before io.save_or_print(_, _) { print.of_dust returned _ and diagram.draw_plate returned _ }
   claim before save_after(_, _, _) {
     Plate.lay_out returned _ and print.of_dust returned _ and diagram.draw_plate returned _
   }
 
-  claim never uses files except [files.read, io.save_or_print, save_after, take_turn]
+  claim never uses files except [
+    files.read,
+    io.save_or_print,
+    save_after,
+    take_turn,
+    check_destination,
+  ]
 
   contents = io.read(plate_path)
   if is_one_file(options.print_path(), plate_path) { fail OverPlate {} }
@@ -183,6 +222,8 @@ fn run_plate(options: Options, plate_path: Path) {
   size = options.sheet else SheetSize { width: 210, height: 297 }
   batch: Int? = if options.vary { options.seed } else { none }
   laid_out = Plate.lay_out(contents, defaults, point(size.width, size.height), batch)
+  options.check_destinations()
+
   paper = Sheet.of_size(laid_out.size, options.pixels)
   paper_color: Color = options.paper else print.paper_for(laid_out.caps.map(each => each.color))
   picture =

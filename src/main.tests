@@ -478,11 +478,13 @@ test "any name that's a folder, or has none, is reported before any spores fall"
 
     expect run_command(tiny_cap) == CommandResult {}
     earlier = main_host().edit_disk(disk => copy disk.files)
-    for (reason, paths) in [
-      ("no such file or folder", ["one/nodir/x", "nodir/../x", "nodir/", "nodir/.", "dangling"]),
+    cases: List<(Text, List<Text>)> = [
+      ("no such file or folder", ["one/nodir/x", "nodir/../x", "nodir/", "nodir/."]),
+      ("access is denied", ["dangling"]),
       ("it isn't a folder", ["plate.txt/x", "plate.txt/x/y", "plate.txt/x/", "plate.txt/x/."]),
       ("it's a folder", ["one", "one/", "one/..", "alias", "."]),
-    ] {
+    ]
+    for (reason, paths) in cases {
       for path in paths {
         expect run_command("{long_night} {plate} {option} {path}")
           == CommandResult { exit_code: 1, stderr: "sporeprint: \"{path}\": {reason}\n" }
