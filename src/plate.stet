@@ -86,6 +86,14 @@ fn Layout.add(edit self, line: Line, defaults: Recipe, batch: Int?) {
   if not footprint.fits(@size) { fail Misplaced.off_sheet }
 
   in_the_way = @tried.filter(other => other.footprint.overlaps(footprint)).map(other => other.line)
+  prove if in_the_way.is_empty() {
+    every other in @tried { not other.footprint.overlaps(footprint) }
+  }
+
+  prove if in_the_way.is_empty() {
+    every cap in @caps { not cap.footprint.overlaps(footprint) }
+  }
+
   @tried.push(Tried { line: line.number, footprint })
   if not in_the_way.is_empty() { fail Misplaced.overlapping(in_the_way) }
 
