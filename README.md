@@ -118,6 +118,7 @@ The proofs start from options that have already been read. That each option on t
 - **A stem that you didn't place** is never refused as outside the cap. That its center is inside the rim is checked on every call, and that this check never stops the program is only tested.
 - **A longer night, for a single cap.** Each pixel counts just the spores that land on it in the hours given, to the nearest minute, so it has at least as many after a longer night. The picture keeps its size, and each pixel's red, green and blue can only move toward the spores' color. That the hours change nothing else, such as the gills, is only tested.
 - **Stopping early.** Nothing is saved until both pictures are made, so Ctrl-C while the spores fall leaves the earlier pair alone, and so does a refused plate.
+- **Where it saves.** It saves no file but the two pictures. It also opens and locks their folders, which is why package.stet lets it edit any folder. No spores fall until both names have passed the check for a missing folder, but what that check finds is only tested.
 - **A plate's layout.** A plate that's accepted has a cap for each line that was found in its file. Finding those lines, and skipping comments, is only tested. Each cap has passed the check that it fits the sheet, and each pair the check that they don't overlap, whose answer is the same in either order. That those checks measure the real shapes, and refuse nothing that fits, is only tested.
 - **A plate's spores.** Each pixel counts just the spores that land on it in their own cap's hours, and adds up their colors. The order of the caps never changes those totals. A longer night, for one cap or for all, leaves each cap at least as many spores on each pixel. A stem stops every spore that would land under it, and moves no other. Mixing a pixel's totals into a color is only tested.
 - **Chosen seeds.** In one batch, two places get different seeds if they're at least 0.3 mm apart, across or down. Another batch gives every place another seed. A line keeps its own seed, and giving a line the seed that was chosen for it leaves its cap's description the same. That an accepted plate's stems are always that far apart, and that the diagram reports the right seed, is only tested.
@@ -128,7 +129,7 @@ The proofs start from options that have already been read. That each option on t
 - **The two pictures match.** The diagram shows what grew. When the saved print of a lopsided cap is laid over its saved diagram, the spores lie beside the gills or within the pores, and none lies under the stem.
 - **The saved print** only deepens overnight, for generated caps, colors and drafts, up to 72 hours.
 - **A failed save.** A full disk, a bad name or a file that can't be written leaves both earlier pictures as they were. A missing folder, or a name that's a folder, is reported before any spores fall, and after any refusal.
-- **Runs at once** all succeed, and leave one run's pair and no other file, however the names are spelled. A run that's killed, or is waiting for a pipe's reader, doesn't hold up another.
+- **Runs at once** all succeed, and leave one run's pair and no other file, however the names are spelled. That needs folders that can be read and locked. A run that's killed, or is waiting for a pipe's reader, doesn't hold up another.
 - The print thins toward the rim, and a split in the rim leaves no pale line beyond its end. The diagram's scale bar is whole, and as long as its label says.
 - Spores drift the way that the draft blows, and the same options give the same pictures.
 - **A plate's file.** In generated files with mixed line endings, comments and joined lines, an accepted plate has one cap for each place outside the comments, under the right line number.

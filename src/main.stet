@@ -174,8 +174,8 @@ fn run(options: Options) {
     files.read,
     io.save_or_print,
     save_after,
-    take_turn,
-    check_destination,
+    file_details.with_parent,
+    io.Folder.lock,
   ]
 
   grown = Underside.grow(Cap.new(options.description()), options.habit())
@@ -203,8 +203,8 @@ fn run_plate(options: Options, plate_path: Path) {
     files.read,
     io.save_or_print,
     save_after,
-    take_turn,
-    check_destination,
+    file_details.with_parent,
+    io.Folder.lock,
   ]
 
   contents = io.read(plate_path)
@@ -233,11 +233,21 @@ fn run_plate(options: Options, plate_path: Path) {
 
 fn save_both(options: Options, picture: [u8], drawing: Str) {
   // package.stet can't name the pictures' folders, so this is what limits where files are saved.
-  claim before save_after(path, _, _) { identical(path, options.print_path()) }
+  claim before file_changes.save_by_writer(path, _, _) { identical(path, options.print_path()) }
   claim before io.save_or_print(path, _) {
     path is some(named)
       and (identical(named, options.print_path()) or identical(named, options.diagram_path()))
   }
+
+  claim never uses files except [
+    files.read,
+    file_changes.save_by_writer,
+    file_changes.Writer.add,
+    file_changes.Writer.sync,
+    io.save_or_print,
+    file_details.with_parent,
+    io.Folder.lock,
+  ]
 
   _turn = take_turn(options.print_path(), options.diagram_path())
   save_after(options.print_path(), picture, () => {
@@ -249,6 +259,8 @@ fn save_both(options: Options, picture: [u8], drawing: Str) {
 }
 
 fn main() -> u8 {
+  claim never uses files except [files.read, file_details.with_parent, save_both]
+
   options = cli.read<Options>("sporeprint") catch e { return cli.report(e) }
   {
     if options.plate is some(file) { run_plate(options, file.path()) } else { run(options) }
