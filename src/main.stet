@@ -93,7 +93,8 @@ type OverPlate {}
 // Whether two paths lead to one file, or would once it was made.
 fn is_one_file(first: Path, second: Path) -> Bool {
   if io.stat(first) is not none or io.stat(second) is not none {
-    return io.is_same_file(first, second)
+    // It asks twice, since a file that another run has just saved may have the other's old inode.
+    return io.is_same_file(first, second) and io.is_same_file(second, first)
   }
 
   // The targets are only compared, so a link can't choose a file to write here.
