@@ -1,23 +1,18 @@
 // These tests run the real main on a simulated machine.
-import codec
-import sha256
 import tasks
 import server/scenarios {
   CommandResult, check_concurrent, main_host, read_file, read_file_bytes, remove_file, run_command,
   write_file,
+}
+import ./end_to_end/helpers {
+  fingerprint, refusal, run_on_plate, saved, saved_diagram, saved_pair, saved_ppm, saved_print,
 }
 import ./overlay { Diagram, Overlay, Print, Tone }
 import ./plane { bearing }
 import ./ruler { is_inside_polygon }
 import ./specimens { Specimen }
 
-fn with_tool(scene: fn()) { scenarios.run(main, autostart: false, scene) }
-
-fn refusal(message: Str) -> CommandResult {
-  CommandResult { exit_code: 2, stderr: "sporeprint: {message}\n" }
-}
-
-fn saved(name: Str) -> Text { read_file(name) else panic("the file wasn't saved") }
+pub fn with_tool(scene: fn()) { scenarios.run(main, autostart: false, scene) }
 
 test "the diagram shows the cap and its stem on the sheet" with scenarios {
   with_tool(() => {
@@ -39,7 +34,7 @@ test "the saved rim is an arc of a circle between equal radii" with scenarios {
   (radii, from_degrees, arc_degrees) = each((bracket, 270.0, 180.0), (bitten, 0.0, 300.0))
   with_tool(() => {
     expect run_command("--outline {radii} --roughness 0 --pixels 100") == CommandResult {}
-    drawn = Diagram.read(saved("underside.svg")) else panic("the diagram has no frame")
+    drawn = saved_diagram()
     arc = drawn.rim.filter(
       corner => (bearing(corner) * 360.0 - from_degrees).floor_mod(360.0) <= arc_degrees
     )
@@ -67,10 +62,9 @@ test "a stem is accepted just where the radii put the cap" with scenarios {
 // Runs the tool on a small round cap, and returns the red of each pixel, row by row.
 fn reds(arguments: Str) -> List<u8> {
   expect run_command("--size 20 --roughness 0 --pixels 60 {arguments}") == CommandResult {}
-  picture = read_file_bytes("print.ppm") else panic("the print wasn't saved")
-  pixels = picture.strip_prefix("P6\n60 60\n255\n") else panic("the header is wrong")
-  expect pixels.size == 60 * 60 * 3
-  List.filled_by(60 * 60, pixel => pixels[pixel * 3])
+  picture = saved_print()
+  expect picture.columns == 60 and picture.rows == 60
+  List.filled_by(60 * 60, pixel => picture.channels[pixel * 3])
 }
 
 test "a longer night darkens the same print, under the same underside" with scenarios {
@@ -101,11 +95,6 @@ test "the diagram has gills or pores, and either leaves a print" with scenarios 
     svg = saved("underside.svg")
     expect svg.contains(`<g id="pores"`) and svg.count("<path") > 100 and not svg.contains("gills")
   })
-}
-
-fn saved_print() -> Print {
-  picture = read_file_bytes("print.ppm") else panic("the print wasn't saved")
-  Print.read(picture) else panic("the print isn't a whole PPM")
 }
 
 data Ink { red: u8, green: u8, blue: u8 }
@@ -181,7 +170,7 @@ test "every option reaches the pictures that are saved" (
     settings = "--hours {hours} --pixels 50 --color red --paper blue"
     expect run_command("{specimen.arguments()} {air} {settings}") == CommandResult {}
     expect saved("underside.svg") == diagram.draw(grown, paper)
-    expect read_file_bytes("print.ppm") == expected
+    expect saved_ppm() == expected
   })
 }
 
@@ -200,7 +189,7 @@ test "spores lie where the diagram has gills or pores, on a lopsided cap" with s
   with_tool(() => {
     settings = "--size 50 --spacing 3 --pixels 500 --color black --paper white"
     expect run_command("{settings} {arguments}") == CommandResult {}
-    drawn = Diagram.read(saved("underside.svg")) else panic("the diagram has no frame")
+    drawn = saved_diagram()
     var both = Overlay { print: saved_print(), diagram: drawn }
     pixel = both.pixel_size()
     expect pixel.x.is_near(pixel.y, 1e-4)
@@ -229,13 +218,6 @@ test "the seed alone chooses the specimen" with scenarios {
     expect reds("--seed 7") == reds("--seed 7")
     expect reds("--seed 7") != reds("--seed -7")
   })
-}
-
-// The start of the SHA-256 of the diagram and then the print.
-fn fingerprint(arguments: Str) -> Text {
-  expect run_command("--size 30 --hours 2 --pixels 100 {arguments}") == CommandResult {}
-  picture = read_file_bytes("print.ppm") else panic("the print wasn't saved")
-  codec.hex(sha256.sha256(concat([saved("underside.svg"), picture]))[..8])
 }
 
 test "a named outline keeps its pictures, byte for byte" with scenarios {
@@ -272,7 +254,7 @@ test "a draft gets more paper downwind, in both pictures" with scenarios {
     expect run_command(arguments) == CommandResult {}
     expect saved("underside.svg")
       .contains(`width="70" height="52" viewBox="-13.000 -13.000 35.000 26.000"`)
-    expect read_file_bytes("print.ppm") is some(picture) and picture.starts_with("P6\n70 52\n")
+    expect saved_ppm().starts_with("P6\n70 52\n")
   })
 }
 
@@ -351,8 +333,6 @@ test "a missing folder is reported before any spores fall" with scenarios {
       == CommandResult { exit_code: 1, stderr: "sporeprint: \"{path}\": no such file or folder\n" }
   })
 }
-
-fn saved_pair() -> (Print, Text) { (saved_print(), saved("underside.svg")) }
 
 const small_cap = "--size 20 --spacing 3 --hours 1"
 
@@ -541,11 +521,6 @@ test "a folder that can't be locked still takes the pictures" with scenarios {
   })
 }
 
-fn run_on_plate(contents: Str, arguments: Str) -> CommandResult {
-  write_file("plate.txt", contents)
-  run_command("--plate plate.txt {arguments}")
-}
-
 const woodland = """
   # Woodland
   --at 70,80 --size 90 --color '#b5761a'
@@ -726,8 +701,7 @@ test "a plate's spores lie where its diagram has each cap's gills or pores" with
 
 // The paper that the saved print of black on white has hidden, in square millimeters.
 fn hidden_paper(prefix: Str) -> F64 {
-  drawn = Diagram.read(saved("underside.svg"), prefix) else panic("the diagram has no frame")
-  both = Overlay { print: saved_print(), diagram: drawn }
+  both = Overlay { print: saved_print(), diagram: saved_diagram(prefix) }
   hidden = both.print.channels.sum(channel => F64(255 - channel)) / (255.0 * 3.0)
   hidden * both.pixel_size().x * both.pixel_size().y
 }
@@ -801,11 +775,7 @@ test "--vary grows six different caps from six places" with scenarios {
   with_tool(() => {
     expect run_on_plate(six_places.join("\n"), "{vary} {one_species} --pixels 400")
       == CommandResult {}
-    svg = saved("underside.svg")
-    caps = List.filled_by(6, index => {
-      Diagram.read(svg, "line-{index + 1}-") else panic("the diagram has no frame")
-    })
-
+    caps = List.filled_by(6, index => saved_diagram("line-{index + 1}-"))
     expect Set.of(caps.map(cap => "{cap.rim.map(corner => corner.x)}")).size == kinds
     expect Set.of(caps.map(cap => "{cap.gills[0].map(place => place.x)}")).size == kinds
   })

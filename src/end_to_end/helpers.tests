@@ -1,0 +1,36 @@
+// What the end-to-end tests share: running a plate, and fetching the pictures that were saved.
+import codec
+import sha256
+import server/scenarios { CommandResult, read_file, read_file_bytes, run_command, write_file }
+import /src/overlay { Diagram, Print }
+
+pub fn run_on_plate(contents: Str, arguments: Str) -> CommandResult {
+  write_file("plate.txt", contents)
+  run_command("--plate plate.txt {arguments}")
+}
+
+pub fn refusal(message: Str) -> CommandResult {
+  CommandResult { exit_code: 2, stderr: "sporeprint: {message}\n" }
+}
+
+pub fn saved(name: Str) -> Text { read_file(name) else panic("the file wasn't saved") }
+
+pub fn saved_ppm() -> List<u8> {
+  read_file_bytes("print.ppm") else panic("the print wasn't saved")
+}
+
+pub fn saved_print() -> Print {
+  Print.read(saved_ppm()) else panic("the print isn't a whole PPM")
+}
+
+pub fn saved_diagram(prefix: Str = "") -> Diagram {
+  Diagram.read(saved("underside.svg"), prefix) else panic("the diagram has no frame")
+}
+
+pub fn saved_pair() -> (Print, Text) { (saved_print(), saved("underside.svg")) }
+
+// The start of the SHA-256 of the diagram and then the print.
+pub fn fingerprint(arguments: Str) -> Text {
+  expect run_command("--size 30 --hours 2 --pixels 100 {arguments}") == CommandResult {}
+  codec.hex(sha256.sha256(concat([saved("underside.svg"), saved_ppm()]))[..8])
+}
