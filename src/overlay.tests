@@ -112,6 +112,10 @@ pub fn Overlay.share_near_growth(self, distance: F64) -> F64 {
 // The average ink where a gill or pore sheds, and right under its walls, where few spores fall.
 pub data Tone { shed: F64, wall: F64 }
 
+pub fn contrast(tones: [Tone]) -> F64 {
+  tones.sum(tone => tone.shed) / tones.sum(tone => tone.wall)
+}
+
 // A tone for each pore, and for each side of each gill that's long enough to have ripened.
 pub fn Overlay.tones(self, spacing: F64) -> List<Tone> {
   var tones = List<Tone>()

@@ -66,6 +66,18 @@ pub fn Specimen.stepped(self, steps: Steps) -> Specimen {
   Specimen { ..self, outline: :custom(steps.radii()), roughness: 0 }
 }
 
+// Values for --outline.
+pub const bracket = "40,40,40,40,8,6,6,6,8,40,40,40"
+pub const bitten = "40,40,40,40,40,40,40,40,40,40,40,2"
+pub const four_lobes = "40,10,10,40,10,10,40,10,10,40,10,10"
+
+// None of these looks the same in a mirror, or has its stem in the middle of the sheet.
+pub const lopsided_caps: List<Text> = [
+  "--outline 40,55,20,30,12,44 --stem 7,5",
+  "--outline kidney --stem -12,-6 --stem-width 3 --forking 100 --seed 5",
+  "--outline fan --roughness 100 --seed -3 --draft 4 --draft-toward -110",
+]
+
 // A bracket, a bitten cap, four lobes, and the deepest dips that radii can give.
 const dipping_outlines: List<Radii> = [
   [40, 40, 40, 40, 8, 6, 6, 6, 8, 40, 40, 40],
