@@ -83,140 +83,6 @@ test "a rough fan is refused only for a stem that was given" with scenarios {
   })
 }
 
-test "a picture that can't be saved is reported" with scenarios {
-  with_tool(() => {
-    expect run_command("--pixels 50 --diagram missing/a.svg") == CommandResult {
-      exit_code: 1,
-      stderr: "sporeprint: \"missing/a.svg\": no such file or folder\n",
-    }
-  })
-}
-
-// Letting these spores fall would take far longer than a test may.
-const long_night = "--pixels 6000 --hours 72 --draft 100"
-
-test "a missing folder is reported before any spores fall" with scenarios {
-  (arguments, path) =
-    each(("--print", "nodir/x.ppm"), ("--plate plate.txt --sheet 100,100 --diagram", "nodir/x.svg"))
-  with_tool(() => {
-    write_file("plate.txt", "--at 50,50\n")
-    expect run_command("{long_night} {arguments} {path}")
-      == CommandResult { exit_code: 1, stderr: "sporeprint: \"{path}\": no such file or folder\n" }
-  })
-}
-
-const small_cap = "--size 20 --spacing 3 --hours 1"
-
-test "a print that can't be saved leaves the earlier diagram too" with scenarios {
-  with_tool(() => {
-    expect run_command("{small_cap} --pixels 50") == CommandResult {}
-    earlier = saved_pair()
-    expect run_command("{small_cap} --pixels 50 --seed 2 --print missing/a.ppm").exit_code == 1
-    expect saved_pair() == earlier
-  })
-}
-
-test "both pictures are replaced or neither is, wherever the disk fills up" with scenarios {
-  set_time_limit(120s)
-  command = "{small_cap} --pixels {each(140, 200)}"  // One print fits in a save's buffer.
-  with_tool(() => {
-    expect run_command("{command} --seed 2") == CommandResult {}
-    later = saved_pair()
-    expect run_command(command) == CommandResult {}
-    earlier = saved_pair()
-
-    needed = later.0.channels.size + later.1.size
-    for twentieths in 0..=20 {
-      main_host().edit_disk(disk => { disk.free_bytes = needed * twentieths / 20 })
-      exit_code = run_command("{command} --seed 2").exit_code
-      expect (exit_code, saved_pair()) == if exit_code == 0 { (0, later) } else { (1, earlier) }
-      if exit_code == 0 { break }
-    }
-  })
-}
-
-test "neither picture is replaced if one of them can't be" with scenarios {
-  locked = each("print.ppm", "underside.svg")
-  with_tool(() => {
-    expect run_command("{small_cap} --pixels 50") == CommandResult {}
-    earlier = saved_pair()
-    main_host().edit_disk(disk => { disk.denied = [locked] })
-    expect run_command("{small_cap} --pixels 50 --seed 2").exit_code == 1
-    main_host().edit_disk(disk => { disk.denied = [] })
-    expect saved_pair() == earlier
-  })
-}
-
-test "a bad name for one picture leaves the other alone" with scenarios {
-  bad_option = "{each("--print", "--diagram")} {each("missing/a", "new/", ".", "print.ppm/a")}"
-  with_tool(() => {
-    expect run_command("{small_cap} --pixels 50") == CommandResult {}
-    earlier = saved_pair()
-    expect run_command("{small_cap} --pixels 50 --seed 2 {bad_option}").exit_code == 1
-    expect saved_pair() == earlier
-  })
-}
-
-const tiny_cap = "--size 10 --spacing 2 --hours 1 --pixels 50"
-
-test "two runs at once leave one run's pair" with scenarios {
-  set_time_limit(120s)
-  with_tool(() => check_concurrent("{tiny_cap} --seed 1", "{tiny_cap} --seed 2"))
-}
-
-// Pictures in two folders, which links and a linked folder also lead to.
-fn make_two_folders() {
-  main_host().run_function(() => {
-    {
-      for name in ["one", "two", "links"] { io.make_folders("./{name}") }
-      file_details.make_symlink("../one/a", "links/a")
-      file_details.make_symlink("../two/b", "links/b")
-      file_details.make_symlink("one", "alias")
-    } catch _ {
-      panic("the disk has room")
-    }
-  })
-}
-
-test "runs at once take turns however their files are spelled, and all succeed" with scenarios {
-  set_time_limit(120s)
-  files = each(
-    "--print one/a --diagram two/b",
-    "--print alias/a --diagram one/../two/b",
-    "--print links/a --diagram links/b",
-    "--print two/b --diagram one/a",
-    "--print one/c --diagram two/d",
-    "--print two/c --diagram one/d",
-    "--print one/a --diagram two/b --plate plate.txt",
-  )
-  with_tool(() => {
-    make_two_folders()
-    write_file("plate.txt", "--at 50,50")
-    check_concurrent("{tiny_cap} --print one/a --diagram two/b", "{tiny_cap} --seed 2 {files}")
-    expect run_command("{tiny_cap} {files}") == CommandResult {}
-  })
-}
-
-test "three runs at once leave one run's pair, in any order" with scenarios {
-  set_time_limit(120s)
-  commands = [1, 2, 3].map(seed => "{tiny_cap} --seed {seed}")
-  has_earlier_pair = each(false, true)
-  with_tool(() => {
-    pairs = commands.map(command => {
-      expect run_command(command) == CommandResult {}
-      saved_pair()
-    })
-
-    if not has_earlier_pair {
-      for name in ["print.ppm", "underside.svg"] { remove_file(name) }
-    }
-
-    results = simulate(only: [], () => tasks.map_index(3, index => run_command(commands[index])))
-    expect results.all(result => result.exit_code == 0) and pairs.has(saved_pair())
-    expect main_host().edit_disk(disk => disk.files.size) == 2
-  })
-}
-
 // Other runs replace both pictures between two looks, and the new diagram gets the old print's
 // inode.
 test "two files aren't taken for one when a disk reuses an inode"
@@ -226,35 +92,6 @@ test "two files aren't taken for one when a disk reuses an inode"
   reused = file_details.metadata("print.ppm", follow: true) else panic("it was just saved")
   for _ in 0..3 { FileInfo.stat.answer_next(:ok(reused)) }
   expect not is_one_file("print.ppm", "underside.svg")
-}
-
-test "any name that's a folder, or has none, is reported before any spores fall" with scenarios {
-  option = each("--print", "--diagram")
-  plate = each("", "--plate plate.txt --sheet 100,100")
-  with_tool(() => {
-    make_two_folders()
-    write_file("plate.txt", "--at 50,50")
-    main_host().run_function(() => {
-      file_details.make_symlink("nodir/x", "dangling") catch _ { panic("the disk has room") }
-    })
-
-    expect run_command(tiny_cap) == CommandResult {}
-    earlier = main_host().edit_disk(disk => copy disk.files)
-    cases: List<(Text, List<Text>)> = [
-      ("no such file or folder", ["one/nodir/x", "nodir/../x", "nodir/", "nodir/."]),
-      ("access is denied", ["dangling"]),
-      ("it isn't a folder", ["plate.txt/x", "plate.txt/x/y", "plate.txt/x/", "plate.txt/x/."]),
-      ("it's a folder", ["one", "one/", "one/..", "alias", "."]),
-    ]
-    for (reason, paths) in cases {
-      for path in paths {
-        expect run_command("{long_night} {plate} {option} {path}")
-          == CommandResult { exit_code: 1, stderr: "sporeprint: \"{path}\": {reason}\n" }
-      }
-    }
-
-    expect main_host().edit_disk(disk => copy disk.files) == earlier
-  })
 }
 
 test "a refusal comes before a missing folder" with scenarios {
@@ -272,23 +109,6 @@ test "a refusal comes before a missing folder" with scenarios {
     ] {
       expect run_command("--pixels 50 --print nodir/x {arguments}").exit_code == 2
     }
-  })
-}
-
-test "a folder that can't be locked still takes the pictures" with scenarios {
-  is_readable = each(true, false)
-  with_tool(() => {
-    make_two_folders()
-    if is_readable {
-      main_host().edit_disk(disk => { disk.has_flock = false })
-    } else {
-      main_host().run_function(() => {
-        file_details.chmod("one", 0o300) catch _ { panic("the folder is there") }
-      })
-    }
-
-    expect run_command("{tiny_cap} --print one/a --diagram one/b") == CommandResult {}
-    expect saved("one/b").contains("</svg>")
   })
 }
 

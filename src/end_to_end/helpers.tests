@@ -1,7 +1,11 @@
-// What the end-to-end tests share: running a plate, and fetching the pictures that were saved.
+// What the end-to-end tests share: ways to set up a run, and to fetch what it saved.
 import codec
+import file_details
+import io
 import sha256
-import server/scenarios { CommandResult, read_file, read_file_bytes, run_command, write_file }
+import server/scenarios {
+  CommandResult, main_host, read_file, read_file_bytes, run_command, write_file,
+}
 import /src/overlay { Diagram, Print }
 
 pub fn run_on_plate(contents: Str, arguments: Str) -> CommandResult {
@@ -33,4 +37,20 @@ pub fn saved_pair() -> (Print, Text) { (saved_print(), saved("underside.svg")) }
 pub fn fingerprint(arguments: Str) -> Text {
   expect run_command("--size 30 --hours 2 --pixels 100 {arguments}") == CommandResult {}
   codec.hex(sha256.sha256(concat([saved("underside.svg"), saved_ppm()]))[..8])
+}
+
+pub const tiny_cap = "--size 10 --spacing 2 --hours 1 --pixels 50"
+
+// Pictures in two folders, which links and a linked folder also lead to.
+pub fn make_two_folders() {
+  main_host().run_function(() => {
+    {
+      for name in ["one", "two", "links"] { io.make_folders("./{name}") }
+      file_details.make_symlink("../one/a", "links/a")
+      file_details.make_symlink("../two/b", "links/b")
+      file_details.make_symlink("one", "alias")
+    } catch _ {
+      panic("the disk has room")
+    }
+  })
 }
