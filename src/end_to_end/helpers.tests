@@ -39,6 +39,7 @@ pub fn fingerprint(arguments: Str) -> Text {
   codec.hex(sha256.sha256(concat([saved("underside.svg"), saved_ppm()]))[..8])
 }
 
+pub const small_sheet = "--sheet 100,100 --roughness 0 --pixels 100"
 pub const tiny_cap = "--size 10 --spacing 2 --hours 1 --pixels 50"
 
 // Pictures in two folders, which links and a linked folder also lead to.
