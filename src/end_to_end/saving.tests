@@ -4,6 +4,12 @@ import server/scenarios { CommandResult, main_host, run_command, write_file }
 import /src/main { with_tool }
 import ./helpers { make_two_folders, saved_pair, tiny_cap }
 
+fn failure(path: Str, reason: Str) -> CommandResult {
+  CommandResult { exit_code: 1, stderr: "sporeprint: \"{path}\": {reason}\n" }
+}
+
+fn all_files() -> Map<Text, List<u8>> { main_host().edit_disk(disk => copy disk.files) }
+
 // Letting these spores fall would take far longer than a test may.
 const long_night = "--pixels 6000 --hours 72 --draft 100"
 
@@ -18,61 +24,44 @@ test "any name that's a folder, or has none, is reported before any spores fall"
     })
 
     expect run_command(tiny_cap) == CommandResult {}
-    earlier = main_host().edit_disk(disk => copy disk.files)
+    earlier = all_files()
     cases: List<(Text, List<Text>)> = [
-      ("no such file or folder", ["one/nodir/x", "nodir/../x", "nodir/", "nodir/."]),
+      ("no such file or folder", ["nodir/x", "one/nodir/x", "nodir/../x", "nodir/", "nodir/."]),
       ("access is denied", ["dangling"]),
       ("it isn't a folder", ["plate.txt/x", "plate.txt/x/y", "plate.txt/x/", "plate.txt/x/."]),
+      ("it isn't a folder", ["print.ppm/a"]),
       ("it's a folder", ["one", "one/", "one/..", "alias", "."]),
     ]
     for (reason, paths) in cases {
       for path in paths {
-        expect run_command("{long_night} {plate} {option} {path}")
-          == CommandResult { exit_code: 1, stderr: "sporeprint: \"{path}\": {reason}\n" }
+        expect run_command("{long_night} {plate} {option} {path}") == failure(path, reason)
       }
     }
 
-    expect main_host().edit_disk(disk => copy disk.files) == earlier
-  })
-}
-
-test "a picture that can't be saved is reported" with scenarios {
-  with_tool(() => {
-    expect run_command("--pixels 50 --diagram missing/a.svg") == CommandResult {
-      exit_code: 1,
-      stderr: "sporeprint: \"missing/a.svg\": no such file or folder\n",
-    }
-  })
-}
-
-test "a missing folder is reported before any spores fall" with scenarios {
-  (arguments, path) =
-    each(("--print", "nodir/x.ppm"), ("--plate plate.txt --sheet 100,100 --diagram", "nodir/x.svg"))
-  with_tool(() => {
-    write_file("plate.txt", "--at 50,50\n")
-    expect run_command("{long_night} {arguments} {path}")
-      == CommandResult { exit_code: 1, stderr: "sporeprint: \"{path}\": no such file or folder\n" }
-  })
-}
-
-test "a bad name for one picture leaves the other alone" with scenarios {
-  bad_option = "{each("--print", "--diagram")} {each("missing/a", "new/", ".", "print.ppm/a")}"
-  with_tool(() => {
-    expect run_command("{small_cap} --pixels 50") == CommandResult {}
-    earlier = saved_pair()
-    expect run_command("{small_cap} --pixels 50 --seed 2 {bad_option}").exit_code == 1
-    expect saved_pair() == earlier
+    expect all_files() == earlier
   })
 }
 
 const small_cap = "--size 20 --spacing 3 --hours 1"
 
+// The print's folder is there, so nothing goes wrong until the save itself.
 test "a print that can't be saved leaves the earlier diagram too" with scenarios {
+  is_writable = each(false, true)
   with_tool(() => {
-    expect run_command("{small_cap} --pixels 50") == CommandResult {}
-    earlier = saved_pair()
-    expect run_command("{small_cap} --pixels 50 --seed 2 --print missing/a.ppm").exit_code == 1
-    expect saved_pair() == earlier
+    make_two_folders()
+    expect run_command(tiny_cap) == CommandResult {}
+    earlier = all_files()
+    if is_writable {
+      main_host().edit_disk(disk => { disk.failing_syncs = 1 })
+    } else {
+      main_host().run_function(() => {
+        file_details.chmod("one", 0o500) catch _ { panic("the folder is there") }
+      })
+    }
+
+    reason = if is_writable { "the system reported an error" } else { "access is denied" }
+    expect run_command("{tiny_cap} --seed 2 --print one/a") == failure("one/a", reason)
+    expect all_files() == earlier
   })
 }
 
