@@ -17,6 +17,8 @@ pub fn refusal(message: Str) -> CommandResult {
   CommandResult { exit_code: 2, stderr: "sporeprint: {message}\n" }
 }
 
+pub fn all_files() -> Map<Text, List<u8>> { main_host().edit_disk(disk => copy disk.files) }
+
 pub fn saved(name: Str) -> Text { read_file(name) else panic("the file wasn't saved") }
 
 pub fn saved_ppm() -> List<u8> {

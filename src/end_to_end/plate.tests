@@ -2,9 +2,12 @@
 import server/scenarios { CommandResult, write_file }
 import /src/main { with_tool }
 import /src/overlay { Diagram, Overlay, contrast }
+import /src/plane { Bounds }
 import /src/ruler { is_inside_polygon }
 import /src/specimens { lopsided_caps }
-import ./helpers { fingerprint, run_on_plate, saved, saved_pair, saved_print, small_sheet }
+import ./helpers {
+  fingerprint, run_on_plate, saved, saved_diagram, saved_pair, saved_print, small_sheet,
+}
 
 const woodland = """
   # Woodland
@@ -32,6 +35,24 @@ test "a plate keeps its pictures, byte for byte" with scenarios {
     write_file("plate.txt", woodland)
     expect fingerprint("--plate plate.txt") == "cc63e1c41c5c3ade"
     expect fingerprint("--plate plate.txt --seed 7 --draft 40") == "4a983dbc6ba4639b"
+  })
+}
+
+test "the narrowest bare plate is printed whole" with scenarios {
+  settings = "--sheet 20,1000 --pixels 50 --hours 0 --paper #414243 --print /dev/stdout"
+  with_tool(() => {
+    expect run_on_plate("--at 10,10 --size 8\n", settings)
+      == CommandResult { stdout: "P6\n1 50\n255\n" + "ABC".repeat(50) }
+  })
+}
+
+test "a line may follow a marked comment, repeat an option and escape a character" with scenarios {
+  line = `--at=25,25 --size 400 --size 30 --color rgb\(90,80,32\)`
+  with_tool(() => {
+    expect run_on_plate("\u{feff}  # An indented comment\n{line}", "--sheet 50,50 --pixels 100")
+      == CommandResult {}
+    expect saved("underside.svg").count("transform=") == 1
+    expect Bounds.around(saved_diagram("line-2-").rim).longer_side().is_near(30, 0.002)
   })
 }
 

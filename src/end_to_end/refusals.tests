@@ -4,7 +4,7 @@ import server/scenarios {
 }
 import /src/main { with_tool }
 import /src/specimens { bitten, bracket, four_lobes }
-import ./helpers { refusal, run_on_plate, saved, small_sheet }
+import ./helpers { all_files, refusal, run_on_plate, saved, small_sheet }
 
 test "a description that makes no sense is refused, and nothing is saved" with scenarios {
   with_tool(() => {
@@ -73,6 +73,8 @@ test "a plate that can't be read is reported" with scenarios {
       exit_code: 1,
       stderr: "sporeprint: \"missing.txt\": no such file or folder\n",
     }
+
+    expect all_files().is_empty()
   })
 }
 
@@ -101,7 +103,13 @@ test "a plate is refused just where its caps overlap or leave the sheet" with sc
         "line 1: --at must be two numbers, as in 70,80\nsporeprint: line 2: --help isn't an option for one cap"
       ),
     ),
+    (
+      "--at 50,50\n--at 69,50\n--at 88,50\n",
+      "--size 20 --sheet 210,297",
+      refusal("line 2: the cap overlaps line 1\nsporeprint: line 3: the cap overlaps line 2"),
+    ),
     ("", "", refusal("the plate has no caps")),
+    ("# Nothing yet\n\n", "", refusal("the plate has no caps")),
   )
   with_tool(() => {
     expect run_on_plate(contents, "{small_sheet} {defaults}") == expected
@@ -128,6 +136,7 @@ test "one picture isn't saved over the other" with scenarios {
   with_tool(() => {
     expect run_command("--pixels 50 --print both --diagram ./both")
       == refusal("--print and --diagram are the same file")
+    expect all_files().is_empty()
   })
 }
 
@@ -181,5 +190,22 @@ test "a refusal comes before a missing folder" with scenarios {
     ] {
       expect run_command("--pixels 50 --print nodir/x {arguments}").exit_code == 2
     }
+  })
+}
+
+test "of two faults, the same one is always reported" with scenarios {
+  no_room = "nothing has room to grow: try a smaller --stem-width or --spacing"
+  same_file = "--print and --diagram are the same file"
+  over_plate = "a picture would be saved over the plate's file"
+  (arguments, message) = each(
+    ("--stem-width 100 --pixels 100 --print nodir/x.ppm", no_room),
+    ("--stem-width 100 --print both --diagram both", no_room),
+    ("--plate plate.txt --stem-width 90 --print both --diagram both", same_file),
+    ("--plate plate.txt --print plate.txt --diagram plate.txt", over_plate),
+  )
+  with_tool(() => {
+    write_file("plate.txt", "--at 50,50")
+    expect run_command(arguments) == refusal(message)
+    expect all_files().size == 1
   })
 }

@@ -2,13 +2,11 @@
 import file_details
 import server/scenarios { CommandResult, main_host, run_command, write_file }
 import /src/main { with_tool }
-import ./helpers { make_two_folders, saved_pair, tiny_cap }
+import ./helpers { all_files, make_two_folders, saved_pair, tiny_cap }
 
 fn failure(path: Str, reason: Str) -> CommandResult {
   CommandResult { exit_code: 1, stderr: "sporeprint: \"{path}\": {reason}\n" }
 }
-
-fn all_files() -> Map<Text, List<u8>> { main_host().edit_disk(disk => copy disk.files) }
 
 // Letting these spores fall would take far longer than a test may.
 const long_night = "--pixels 6000 --hours 72 --draft 100"
@@ -19,6 +17,7 @@ test "any name that's a folder, or has none, is reported before any spores fall"
   with_tool(() => {
     make_two_folders()
     write_file("plate.txt", "--at 50,50")
+    write_file("one/keep.txt", "kept\n")
     main_host().run_function(() => {
       file_details.make_symlink("nodir/x", "dangling") catch _ { panic("the disk has room") }
     })
