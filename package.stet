@@ -5,5 +5,6 @@ limits src/main.stet
   may run nothing
   may read $--plate
   // Runs take turns by locking a picture's folder, which counts as editing it and may be anywhere.
-  // The claims in src/main.stet keep saving to the two pictures.
+  // The claims in src/main.stet and src/saving.stet keep saving to the two pictures.
   may edit $--diagram, underside.svg, $--print, print.ppm, /
+  only src/saving may use files except files.read
