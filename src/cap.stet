@@ -26,12 +26,16 @@ pub StemPosition is FromText {
   }
 }
 
+// All that decides which specimen grows.
 pub data Description {
   outline: Outline = :named(:round),
   size: CapSize = 80,
   roughness: Percent = 30,
   stem: StemPosition? = none,
   stem_width: StemWidth? = none,
+  has_pores: Bool = false,
+  spacing: Spacing = 1.2,
+  forking: Percent = 15,  // the chance that a widening gap gets a fork, and not a short gill
   seed: Int = 1,
 }
 
@@ -41,7 +45,11 @@ pub StemOutsideCap is Shown {
   fn text(self) -> LogLine { "--stem is outside the cap" }
 }
 
-pub type Cap { pub readonly rim: Rim, pub readonly stem_radius: F64 }
+pub type Cap {
+  pub readonly description: Description,
+  pub readonly rim: Rim,
+  pub readonly stem_radius: F64,
+}
 
 pub fn Cap.new(description: Description) -> Cap {
   // Only a stem that was given can be refused.
@@ -57,7 +65,7 @@ pub fn Cap.new(description: Description) -> Cap {
 
   if not rim.contains(stem) { fail StemOutsideCap {} }
   stem_width: F64 = description.stem_width else size * 0.15
-  Cap { rim: rim.moved(-stem), stem_radius: stem_width / 2.0 }
+  Cap { description, rim: rim.moved(-stem), stem_radius: stem_width / 2.0 }
 }
 
 pub fn Cap.stem(self) -> Stem { Stem.new(@stem_radius) }

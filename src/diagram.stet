@@ -22,7 +22,7 @@ fn draw_placed(cap: PlacedCap, shows_seed: Bool) -> Html {
   pen = pen_for(Sheet.under(cap.underside.cap, Draft {}, 1600))
   placement = cap.footprint.placement
   name = "line-{cap.line}"
-  title: Html = if shows_seed { "<title>seed {cap.seed}</title>\n" } else { "" }
+  title: Html = if shows_seed { "<title>seed {cap.seed()}</title>\n" } else { "" }
   """
     <g id="{name}" transform="translate({placement.at.x} {placement.at.y}) rotate({placement.turn})">
     {title}{draw_cap(cap.underside, pen, "{name}-")}
@@ -55,7 +55,7 @@ fn picture(sheet: Sheet, title: Str, caps: Html) -> Text {
 fn draw_cap(underside: Underside, pen: F64, prefix: Str) -> Html {
   cap = underside.cap
   growth = match underside.growth {
-    :gills(all) => Html.join(draw_gills(all, min(underside.spacing * 0.2, pen * 1.5), prefix))
+    :gills(all) => Html.join(draw_gills(all, min(underside.spacing() * 0.2, pen * 1.5), prefix))
     :pores(all) => draw_pores(all, prefix)
   }
 

@@ -5,10 +5,10 @@ import ./overlay { Diagram }
 import ./plate_file { Recipe }
 import ./sheet { Pixels, Side }
 import ./specimens { Specimen }
-import ./underside { Habit, NothingGrew }
+import ./underside { NothingGrew }
 
 test "the diagram has each gill or pore that sheds, and no others" (specimen: Specimen) {
-  underside = Underside.grow(specimen.cap(), specimen.habit()) catch NothingGrew(_) { return }
+  underside = Underside.grow(specimen.cap()) catch NothingGrew(_) { return }
   expected = match underside.growth {
     :gills(all) => all.map(gill => "<path d=\"{path(gill.path)}\"/>")
     :pores(all) => all.map(pore => "<path d=\"{path(pore.mouth)}Z\"/>")
@@ -30,9 +30,9 @@ fn expect_true_scale_bar(svg: Str, prefix: Str = "") {
 
 test "the scale bar isn't cut short on a narrow sheet" {
   radii = List.filled_by(120, index => if index % 60 == 0 { Radius(100) } else { Radius(1) })
-  cap = Cap.new(Description { outline: :custom(radii), size: 72, stem_width: 0.5 })
+  cap = Cap.new(Description { outline: :custom(radii), size: 72, stem_width: 0.5, spacing: 0.3 })
   sheet = Sheet.under(cap, Draft { strength: 100, toward: 0 }, 400)
-  expect_true_scale_bar(draw(Underside.grow(cap, Habit { spacing: 0.3 }), sheet))
+  expect_true_scale_bar(draw(Underside.grow(cap), sheet))
 }
 
 test "the scale bar is whole and true to its label on any sheet" (
@@ -41,7 +41,7 @@ test "the scale bar is whole and true to its label on any sheet" (
   strength: Percent,
   pixels: Pixels,
 ) {
-  underside = Underside.grow(Cap.new(Description { size: 5 }), Habit {})
+  underside = Underside.grow(Cap.new(Description { size: 5 }))
   for across in [width, Radius(0.1)] {
     radii = List.filled_by(120, index => if index % 60 == 0 { Radius(100) } else { across })
     cap = Cap.new(Description { outline: :custom(radii), size, stem_width: 0.5 })

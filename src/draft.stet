@@ -26,8 +26,8 @@ pub type Air {
   gusts: Noise,     // changes by the minute, and not by place
 }
 
-pub fn Air.new(draft: Draft, cap: Cap, seed: Int) -> Air {
-  var rng = random.stream(seed, 3)
+pub fn Air.new(draft: Draft, cap: Cap) -> Air {
+  var rng = random.stream(cap.description.seed, 3)
   size = cap.bounds().longer_side()
   Air {
     draft,

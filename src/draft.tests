@@ -3,7 +3,7 @@ import ./specimens { Specimen, open_places }
 
 fn mean_drift(draft: Draft) -> Point {
   cap = Cap.new(Description {})
-  air = Air.new(draft, cap, 1)
+  air = Air.new(draft, cap)
   var rng = random.new(1), total = point(0, 0)
   for spore in 0..3000 {
     start = heading(rng.float()) * (40.0 * rng.float())
@@ -27,7 +27,7 @@ test "a stronger draft carries them farther" {
 
 test "any cap is exposed at its rim, and sheltered far from it" (specimen: Specimen) {
   cap = specimen.cap()
-  air = Air.new(Draft { strength: 50 }, cap, specimen.seed)
+  air = Air.new(Draft { strength: 50 }, cap)
   for corner in cap.rim.corners { expect air.exposure(corner) > 0.9 }
   for place in open_places(cap, cap.bounds().longer_side() * 0.15) {
     expect air.exposure(place) < 0.5

@@ -1,7 +1,7 @@
 // Grows gills outward from the stem, one ring at a time.
 import math { tau }
 import random
-import ./cap { Cap, Percent, Spacing }
+import ./cap { Cap, Description }
 import ./front { Front, Gap, Tip, turn }
 import ./noise { Noise }
 import ./plane { Point, floor, heading, micrometers }
@@ -18,10 +18,10 @@ fn Gill.end(self) -> Point { @path[@path.size - 1] }
 // The gaps on a gill's counterclockwise and clockwise sides, as shares of the spacing.
 pub data Gaps { before: F64, after: F64 }
 
-// `forking` is the chance that a widening gap is filled by a fork and not by a short gill.
-pub fn grow(cap: Cap, spacing: Spacing, forking: Percent, seed: Int) -> List<Gill> {
+pub fn grow(cap: Cap) -> List<Gill> {
   claim every gill in result { cap.stem().misses_path(gill.path) }
 
+  Description { spacing, forking, seed, .. } = cap.description
   reach = cap.reach()
   step = micrometers((reach / 200.0).clamp(0.05, spacing))
   var rng = random.stream(seed, 1)

@@ -3,12 +3,7 @@ import ./cap { Description, StemPosition }
 import ./outline { Shape }
 import ./plane { bearing, point }
 import ./ruler { Grid, Line, lines_along, lines_around }
-import ./specimens { Across, Specimen, Steps, dipping_caps, largest, notched_cap, open_places }
-import ./underside { Habit }
-
-fn grown(specimen: Specimen) -> List<Gill> {
-  grow(specimen.cap(), specimen.spacing(), specimen.forking, specimen.seed)
-}
+import ./specimens { Across, Specimen, Steps, dipping_caps, largest, notched, open_places }
 
 fn expect_no_crossing(gills: [Gill], spacing: F64) {
   lines = gills.flat_map(gill => lines_along(gill.path))
@@ -20,7 +15,7 @@ fn expect_no_crossing(gills: [Gill], spacing: F64) {
 }
 
 test "gills never cross" (specimen: Specimen) {
-  expect_no_crossing(grown(specimen), specimen.spacing())
+  expect_no_crossing(grow(specimen.cap()), specimen.spacing())
 }
 
 fn expect_inside(cap: Cap, gills: [Gill]) {
@@ -37,12 +32,12 @@ fn expect_inside(cap: Cap, gills: [Gill]) {
 }
 
 test "gills stay between the stem and the rim" (specimen: Specimen) {
-  expect_inside(specimen.cap(), grown(specimen))
+  expect_inside(specimen.cap(), grow(specimen.cap()))
 }
 
 test "a gill doesn't jump a notch in the rim" {
-  cap = notched_cap()
-  expect_inside(cap, grow(cap, 1.2, each(0, 100), 1))
+  cap = Cap.new(Description { ..notched(), forking: each(0, 100) })
+  expect_inside(cap, grow(cap))
 }
 
 // Where a gill meets a ring, and where it goes from there.
@@ -82,7 +77,7 @@ fn expect_spacing_kept(gills: [Gill], spacing: F64) {
 test "a gill starts only where the gap between older ones exceeds the spacing" (
   specimen: Specimen,
 ) {
-  expect_spacing_kept(grown(specimen), specimen.spacing())
+  expect_spacing_kept(grow(specimen.cap()), specimen.spacing())
 }
 
 fn expect_filled(cap: Cap, gills: [Gill], spacing: F64) {
@@ -91,25 +86,25 @@ fn expect_filled(cap: Cap, gills: [Gill], spacing: F64) {
 }
 
 test "gills fill any cap" (specimen: Specimen) {
-  expect_filled(specimen.cap(), grown(specimen), specimen.spacing())
+  expect_filled(specimen.cap(), grow(specimen.cap()), specimen.spacing())
 }
 
-fn expect_rules_kept(cap: Cap, habit: Habit) {
-  gills = grow(cap, habit.spacing, habit.forking, habit.seed)
-  expect_no_crossing(gills, habit.spacing)
-  expect_spacing_kept(gills, habit.spacing)
+fn expect_rules_kept(cap: Cap) {
+  spacing = cap.description.spacing
+  gills = grow(cap)
+  expect_no_crossing(gills, spacing)
+  expect_spacing_kept(gills, spacing)
   expect_inside(cap, gills)
-  expect_filled(cap, gills, habit.spacing)
+  expect_filled(cap, gills, spacing)
 }
 
 test "gills keep every rule on a finely spaced cap" (specimen: Specimen, across: Across) {
   set_time_limit(120s)
-  (cap, habit) = specimen.refined(across)
-  expect_rules_kept(cap, habit)
+  expect_rules_kept(specimen.refined(across))
 }
 
 test "gills keep every rule beside a sudden dip" {
-  for cap in dipping_caps() { expect_rules_kept(cap, Habit {}) }
+  for cap in dipping_caps() { expect_rules_kept(cap) }
 }
 
 type FewAcross = Int where 8 <= it <= 150  // This keeps the test quick.
@@ -120,14 +115,12 @@ test "gills keep every rule on a cap of arcs and steps" (
   across: FewAcross,
 ) {
   set_time_limit(120s)
-  (cap, habit) = specimen.stepped(steps).refined(across)
-  expect_rules_kept(cap, habit)
+  expect_rules_kept(specimen.stepped(steps).refined(across))
 }
 
 test "gills keep every rule on the largest cap" {
   set_time_limit(120s)
-  (cap, habit) = largest()
-  expect_rules_kept(cap, habit)
+  expect_rules_kept(largest())
 }
 
 test "gills fill the cap, even the lobes that the stem can't see" {
@@ -141,8 +134,8 @@ test "gills fill the cap, even the lobes that the stem can't see" {
       stem: StemPosition { right: 0, up: 17 },
     },
   )
-  cap = Cap.new(description)
-  points = grow(cap, 1.0, each(0, 100), 1).flat_map(gill => gill.path)
+  cap = Cap.new(Description { ..description, spacing: 1, forking: each(0, 100) })
+  points = grow(cap).flat_map(gill => gill.path)
   for x in -40..=40 {
     for y in -40..=40 {
       place = point(F64(x), F64(y))
@@ -154,28 +147,27 @@ test "gills fill the cap, even the lobes that the stem can't see" {
 }
 
 test "a round cap has full gills from stem to rim, and shorter ones between" {
-  gills = grow(Cap.new(Description { roughness: 0 }), 1.0, 0, 1)
+  gills = grow(Cap.new(Description { roughness: 0, spacing: 1, forking: 0 }))
   expect 26 <= gills.count(gill => gill.kind == :full) <= 76
   expect 174 <= gills.size <= 360
   expect gills.all(gill => gill.path[gill.path.size - 1].length() > 39.7)
 }
 
 test "a fork starts on an older gill, and a short gill doesn't" {
-  gills = grow(Cap.new(Description { size: 30 }), 1.0, 50, 1)
+  gills = grow(Cap.new(Description { size: 30, spacing: 1, forking: 50 }))
   for index, gill in gills {
     expect gills[..index].any(older => older.path.has(gill.path[0])) == (gill.kind == :fork)
   }
 }
 
 test "forking chooses between forks and short gills" {
-  cap = Cap.new(Description {})
-  expect grow(cap, 1.0, 0, 1).all(gill => gill.kind != :fork)
-  forked = grow(cap, 1.0, 100, 1)
+  expect grow(Cap.new(Description { spacing: 1, forking: 0 })).all(gill => gill.kind != :fork)
+  forked = grow(Cap.new(Description { spacing: 1, forking: 100 }))
   expect forked.count(gill => gill.kind == :fork) > 10 * forked.count(gill => gill.kind == :short)
 }
 
 test "a gill knows which side its wider gap is on" {
-  gills = grow(Cap.new(Description {}), 1.0, 100, 1)
+  gills = grow(Cap.new(Description { spacing: 1, forking: 100 }))
   for gill in gills.filter(gill => gill.kind == :fork) {
     // On its first step, a fork leans away from its parent, into the gap that it was started for.
     start = gill.path[0]
@@ -191,8 +183,16 @@ test "a gill knows which side its wider gap is on" {
 
 // Here a step is several times the first ring's radius, so a small lean could be a wide angle.
 test "gills head outward even from a thin stem on a huge cap" {
-  description = Description { size: 400, outline: :custom([100, 3, 100, 3]), stem_width: 0.5 }
-  for gill in grow(Cap.new(description), each(1.0, 1.4, 1.8), 100, each(0..8)) {
+  description = Description {
+    size: 400,
+    outline: :custom([100, 3, 100, 3]),
+    stem_width: 0.5,
+    spacing: each(1.0, 1.4, 1.8),
+    forking: 100,
+    seed: each(0..8),
+  }
+
+  for gill in grow(Cap.new(description)) {
     for index in 1..gill.path.size {
       start = gill.path[index - 1]
       expect (gill.path[index] - start).normalize_or_zero().dot(start) > 0.85 * start.length()

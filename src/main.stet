@@ -16,7 +16,7 @@ import ./plate_night
 import ./print { Opaque }
 import ./saving { Clash, Destinations }
 import ./sheet { Pixels, Sheet, SheetSize }
-import ./underside { Habit, Underside }
+import ./underside { Underside }
 
 // Grows the underside of an imaginary mushroom cap, and saves a diagram of it and its spore print.
 data Options {
@@ -68,12 +68,11 @@ fn Options.description(self) -> Description {
     roughness: @roughness,
     stem: @stem,
     stem_width: @stem_width,
+    has_pores: @pores,
+    spacing: @spacing,
+    forking: @forking,
     seed: @seed,
   }
-}
-
-fn Options.habit(self) -> Habit {
-  Habit { has_pores: @pores, spacing: @spacing, forking: @forking, seed: @seed }
 }
 
 fn Options.spore_color(self) -> Color { @color else print.rust_brown }
@@ -95,12 +94,12 @@ fn run(options: Options) {
   // Stopping it during the slow work can't leave a new picture beside an old one.
   claim before Destinations.save(_, _, _) { print.after returned _ and diagram.draw returned _ }
 
-  grown = Underside.grow(Cap.new(options.description()), options.habit())
+  grown = Underside.grow(Cap.new(options.description()))
   paper = Sheet.under(grown.cap, options.breeze(), options.pixels)
   options.destinations().check_clashes()
   options.destinations().check_folders()
 
-  fall = Night.new(grown, options.breeze(), paper, options.seed)
+  fall = Night.new(grown, options.breeze(), paper)
   paper_color: Color = options.paper else print.paper_for([options.spore_color()])
   picture = print.after(fall, options.hours, options.spore_color(), paper_color)
   options.destinations().save(picture, diagram.draw(grown, paper))
@@ -122,7 +121,6 @@ fn run_plate(options: Options, plate_path: Path) {
 
   defaults = Recipe {
     description: options.description(),
-    habit: options.habit(),
     color: options.spore_color(),
     hours: options.hours,
   }

@@ -40,30 +40,25 @@ const spores_per_pixel_hour = 1.2
 const rate_minutes = 1_000_000
 type Rate = Int where 1 <= it <= 1_000_000_000 * rate_minutes
 
-pub type Night {
-  underside: read Underside,
-  air: Air,
-  pub readonly sheet: Sheet,
-  rate: Rate,
-  seed: Int,
-}
+pub type Night { underside: read Underside, air: Air, pub readonly sheet: Sheet, rate: Rate }
 
 // A cap that has the sheet to itself sheds a whole number of spores each minute.
-pub fn Night.new(underside: Underside, draft: Draft, sheet: Sheet, seed: Int) -> Night {
+pub fn Night.new(underside: Underside, draft: Draft, sheet: Sheet) -> Night {
   rate = (floor(spores_per_minute(underside, sheet)) + 1) * rate_minutes
-  Night { underside, air: Air.new(draft, underside.cap, seed), sheet, rate, seed }
+  Night { underside, air: Air.new(draft, underside.cap), sheet, rate }
 }
 
 // On a plate, a cap may cover so few pixels that rounding up to whole spores would darken it.
-pub fn Night.on_plate(underside: Underside, draft: Draft, sheet: Sheet, seed: Int) -> Night {
+pub fn Night.on_plate(underside: Underside, draft: Draft, sheet: Sheet) -> Night {
   rate = floor(spores_per_minute(underside, sheet) * F64(rate_minutes)) + 1
-  Night { ..Night.new(underside, draft, sheet, seed), rate }
+  Night { ..Night.new(underside, draft, sheet), rate }
 }
 
 // A larger picture gets more and finer spores, so that each pixel gets about as many.
 fn spores_per_minute(underside: Underside, sheet: Sheet) -> F64 {
   // Each face dusts a strip that's about half the spacing wide.
-  pixels = underside.faces.area() * underside.spacing / 2.0 / (sheet.pixel_size * sheet.pixel_size)
+  pixels =
+    underside.faces.area() * underside.spacing() / 2.0 / (sheet.pixel_size * sheet.pixel_size)
   pixels * spores_per_pixel_hour / 60.0
 }
 
@@ -77,13 +72,13 @@ pub fn Night.released(self, minutes: Minutes) -> Size {
 // Returns where a spore comes to rest, or none if it sticks to the side of the stem.
 pub fn Night.landing(self, spore: Size) -> Point? {
   // The streams with small numbers grow the cap.
-  var rng = random.stream(@seed, spore + 100)
+  var rng = random.stream(@underside.cap.description.seed, spore + 100)
   release = @underside.faces.release(rng.float(), rng.below(1001))
 
   // It's shot clear of the gill's edge, which leaves a pale line, and then wavers as it falls. A
   // few waver a long way, and make a haze.
   shot = release.throw * (0.2 + 0.8 * rng.float() * rng.float().sqrt().sqrt())
-  waver = @underside.spacing * if rng.chance(0.09) { 2.5 * rng.float() } else { 0.035 }
+  waver = @underside.spacing() * if rng.chance(0.09) { 2.5 * rng.float() } else { 0.035 }
   falling = release.place() + shot + point(rng.normal(), rng.normal()) * waver
   place = @air.carry(falling, spore * rate_minutes / @rate, edit rng)
   if place.length() > @underside.cap.stem_radius { place } else { none }

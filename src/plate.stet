@@ -16,8 +16,9 @@ pub data PlacedCap {
   underside: Underside,
   color: Color,
   hours: Hours,
-  seed: Int,
 }
+
+pub fn PlacedCap.seed(self) -> Int { @underside.cap.description.seed }
 
 // `size` is the sheet's, in millimeters.
 pub type Plate { pub readonly size: Point, pub readonly caps: List<PlacedCap> }
@@ -81,7 +82,7 @@ fn Layout.add(edit self, line: Line, defaults: Recipe, batch: Int?) {
   claim identical(@size, old @size) and if succeeds { @caps.size == old @caps.size + 1 }
 
   (placement, recipe) = line.read(defaults, batch)
-  Recipe { description, habit, color, hours } = recipe
+  Recipe { description, color, hours } = recipe
   footprint = Footprint.new(Cap.new(description), placement)
   if not footprint.fits(@size) { fail Misplaced.off_sheet }
 
@@ -98,6 +99,6 @@ fn Layout.add(edit self, line: Line, defaults: Recipe, batch: Int?) {
   if not in_the_way.is_empty() { fail Misplaced.overlapping(in_the_way) }
 
   // Growing comes last, so that there's never more to grow than would fill the sheet.
-  underside = Underside.grow(footprint.cap, habit)
-  @caps.push(PlacedCap { line: line.number, footprint, underside, color, hours, seed: habit.seed })
+  underside = Underside.grow(footprint.cap)
+  @caps.push(PlacedCap { line: line.number, footprint, underside, color, hours })
 }

@@ -2,11 +2,10 @@ import ./cap { Description }
 import ./draft { Degrees }
 import ./plane { point }
 import ./specimens { Specimen }
-import ./underside { Habit, NothingGrew }
+import ./underside { NothingGrew }
 
 const disks = Recipe {
-  description: Description { size: 20, roughness: 0 },
-  habit: Habit { spacing: 3 },
+  description: Description { size: 20, roughness: 0, spacing: 3 },
   color: colors.rgb(0, 0, 0),
   hours: 1,
 }
@@ -51,7 +50,7 @@ test "every line at fault is named, and no other" {
 }
 
 test "a cap has the underside that it has alone" (specimen: Specimen, turn: Degrees) {
-  alone = Underside.grow(specimen.cap(), specimen.habit()) catch NothingGrew(_) { return }
+  alone = Underside.grow(specimen.cap()) catch NothingGrew(_) { return }
   contents = "--at 20,20 --seed 9\n--at 700,700 --turn {turn} {specimen.arguments()}"
   placed = Plate.lay_out(contents, disks, point(1400, 1400)).caps[1]
   expect placed.underside.cap == alone.cap and placed.underside.growth == alone.growth
@@ -59,7 +58,7 @@ test "a cap has the underside that it has alone" (specimen: Specimen, turn: Degr
 }
 
 fn seeds_of(lines: [Text], batch: Int) -> List<Int> {
-  Plate.lay_out(lines.join("\n"), disks, point(300, 200), batch).caps.map(cap => cap.seed)
+  Plate.lay_out(lines.join("\n"), disks, point(300, 200), batch).caps.map(cap => cap.seed())
 }
 
 test "a full plate has no seed twice, and none that the next batch has" {

@@ -10,15 +10,9 @@ import ./outline { Outline }
 import ./plane { Point, point, read_pair }
 import ./print { Opaque }
 import ./seeds
-import ./underside { Habit }
 
 // All that belongs to one cap, and not to the sheet.
-pub data Recipe {
-  description: Description = Description {},
-  habit: Habit = Habit {},
-  color: Color,
-  hours: Hours,
-}
+pub data Recipe { description: Description = Description {}, color: Color, hours: Hours }
 
 // `number` counts every line of the file, from 1.
 pub data Line { number: Int, bytes: List<u8> }
@@ -107,13 +101,12 @@ LineOptions is cli.Cli { at as "--at RIGHT,DOWN", outline as "--outline SHAPE" }
 fn LineOptions.place(self) -> Point { point(@at.right, @at.down) }
 
 fn LineOptions.over(self, defaults: Recipe, batch: Int?) -> Recipe {
-  // In a batch, one seed grows the rim and the underside, and it's the line's own if it has one.
+  // In a batch, a line keeps its own seed if it has one.
   claim if batch is some(number) {
     result.description.seed == (@seed else seeds.choose(number, @place()))
-      and result.habit.seed == result.description.seed
   }
 
-  Recipe { description, habit, color, hours } = defaults
+  Recipe { description, color, hours } = defaults
   seed = @seed else batch.map(number => seeds.choose(number, @place()))
   Recipe {
     description: Description {
@@ -122,13 +115,10 @@ fn LineOptions.over(self, defaults: Recipe, batch: Int?) -> Recipe {
       roughness: @roughness else description.roughness,
       stem: @stem else description.stem,
       stem_width: @stem_width else description.stem_width,
+      has_pores: @pores or description.has_pores,
+      spacing: @spacing else description.spacing,
+      forking: @forking else description.forking,
       seed: seed else description.seed,
-    },
-    habit: Habit {
-      has_pores: @pores or habit.has_pores,
-      spacing: @spacing else habit.spacing,
-      forking: @forking else habit.forking,
-      seed: seed else habit.seed,
     },
     color: @color else color,
     hours: @hours else hours,
@@ -139,7 +129,7 @@ fn LineOptions.over(self, defaults: Recipe, batch: Int?) -> Recipe {
 pub proof fn writing_the_seed_changes_nothing(line: LineOptions, defaults: Recipe, batch: Int) {
   claim if line.over(defaults, batch) returns recipe {
     every kept: Int? {
-      identical(LineOptions { ..line, seed: recipe.habit.seed }.over(defaults, kept), recipe)
+      identical(LineOptions { ..line, seed: recipe.description.seed }.over(defaults, kept), recipe)
     }
   }
 }

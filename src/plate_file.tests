@@ -30,9 +30,11 @@ const unusual = Recipe {
     roughness: 4,
     stem: StemPosition { right: 5, up: -6 },
     stem_width: 7,
+    has_pores: true,
+    spacing: 0.9,
+    forking: 11,
     seed: -8,
   },
-  habit: Habit { has_pores: true, spacing: 0.9, forking: 11, seed: -8 },
   color: colors.rgb(255, 0, 0),
   hours: 1.5,
 }

@@ -73,7 +73,7 @@ fn Fall.new(cap: PlacedCap, draft: Draft, sheet: Sheet) -> Fall {
 
   // Turning the cap one way turns the draft that it feels the other way.
   felt = Draft { ..draft, toward: (draft.toward - placement.turn) % 360.0 }
-  night = Night.on_plate(cap.underside, felt, sheet, cap.seed)
+  night = Night.on_plate(cap.underside, felt, sheet)
   Fall { night, placement, color: cap.color, minutes: minutes_in(cap.hours) }
 }
 

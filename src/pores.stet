@@ -2,7 +2,7 @@
 // others.
 import math { tau }
 import random
-import ./cap { Cap, Spacing }
+import ./cap { Cap, Description }
 import ./outline { Rim }
 import ./plane { Bounds, Point, floor, heading, point }
 import ./stem { Stem }
@@ -14,14 +14,16 @@ pub data Pore { center: Point, mouth: List<Point> }
 const wall = 0.16           // between two mouths
 const widest_radius = 0.75  // of a mouth that meets no others
 
-pub fn grow(cap: Cap, spacing: Spacing, seed: Int) -> List<Pore> {
+pub fn grow(cap: Cap) -> List<Pore> {
   claim every pore in result { cap.stem().misses_sides(pore.mouth) }
+
+  spacing = cap.description.spacing
 
   // A line's ends have to be farther from the stem the longer it is (see `Stem.misses_spots`), and
   // a mouth's side is at most twice its radius.
   inner_radius = cap.bare_radius().hypot(spacing * widest_radius * 1.5)
   room = Room { rim: cap.rim, stem: cap.stem(), inner_radius }
-  layout = lay_out(cap, inner_radius + spacing * 0.3, spacing, seed)
+  layout = lay_out(cap, inner_radius + spacing * 0.3)
   layout.centers.filter_map(center => room.fit(center, open_mouth(layout, center)))
 }
 
@@ -69,7 +71,8 @@ fn Layout.add(edit self, center: Point) {
 }
 
 // Tries places around ever wider rings, and starts a pore wherever no other is within the spacing.
-fn lay_out(cap: Cap, first_radius: F64, spacing: F64, seed: Int) -> Layout {
+fn lay_out(cap: Cap, first_radius: F64) -> Layout {
+  Description { spacing, seed, .. } = cap.description
   var rng = random.stream(seed, 1), layout = Layout.new(cap.bounds(), spacing)
   step = spacing * 0.3
   for ring in 0..floor((cap.reach() - first_radius) / step) + 1 {

@@ -1,8 +1,7 @@
 import ./cap { Description }
 import ./outline { Shape }
 import ./ruler { Grid, Line, lines_around }
-import ./specimens { Specimen, Steps, dipping_caps, largest, notched_cap, open_places }
-import ./underside { Habit }
+import ./specimens { Specimen, Steps, dipping_caps, largest, notched, open_places }
 
 fn centers_of(pores: [Pore], spacing: F64) -> Grid {
   Grid.of(pores.map(pore => Line { start: pore.center, end: pore.center }), spacing * 3.0)
@@ -20,7 +19,7 @@ fn expect_apart(pores: [Pore], spacing: F64) {
 }
 
 test "pores are more than the spacing apart, and never run together" (specimen: Specimen) {
-  expect_apart(grow(specimen.cap(), specimen.spacing(), specimen.seed), specimen.spacing())
+  expect_apart(grow(specimen.cap()), specimen.spacing())
 }
 
 fn keeps_to_its_side(pore: Pore, other: Pore) -> Bool {
@@ -39,22 +38,23 @@ fn expect_inside(cap: Cap, pores: [Pore]) {
 
 test "pores stay between the stem and the rim" (specimen: Specimen) {
   cap = specimen.cap()
-  expect_inside(cap, grow(cap, specimen.spacing(), specimen.seed))
+  expect_inside(cap, grow(cap))
 }
 
 test "a pore doesn't straddle a notch in the rim" {
-  cap = notched_cap()
-  expect_inside(cap, grow(cap, each(1.2, 5.0), 1))
+  cap = Cap.new(Description { ..notched(), spacing: each(1.2, 5.0) })
+  expect_inside(cap, grow(cap))
 }
 
-fn expect_rules_kept(cap: Cap, habit: Habit) {
-  pores = grow(cap, habit.spacing, habit.seed)
-  expect_apart(pores, habit.spacing)
+fn expect_rules_kept(cap: Cap) {
+  spacing = cap.description.spacing
+  pores = grow(cap)
+  expect_apart(pores, spacing)
   expect_inside(cap, pores)
 
-  centers = centers_of(pores, habit.spacing)
-  for place in open_places(cap, habit.spacing * 2.0) {
-    expect centers.has_line_within(habit.spacing * 1.5, place)
+  centers = centers_of(pores, spacing)
+  for place in open_places(cap, spacing * 2.0) {
+    expect centers.has_line_within(spacing * 1.5, place)
   }
 }
 
@@ -63,12 +63,11 @@ type Across = Int where 8 <= it <= 150
 
 test "pores keep every rule on a finely spaced cap" (specimen: Specimen, across: Across) {
   set_time_limit(120s)
-  (cap, habit) = specimen.refined(across)
-  expect_rules_kept(cap, habit)
+  expect_rules_kept(specimen.refined(across))
 }
 
 test "pores keep every rule beside a sudden dip" {
-  for cap in dipping_caps() { expect_rules_kept(cap, Habit {}) }
+  for cap in dipping_caps() { expect_rules_kept(cap) }
 }
 
 test "pores keep every rule on a cap of arcs and steps" (
@@ -77,19 +76,17 @@ test "pores keep every rule on a cap of arcs and steps" (
   across: Across,
 ) {
   set_time_limit(120s)
-  (cap, habit) = specimen.stepped(steps).refined(across)
-  expect_rules_kept(cap, habit)
+  expect_rules_kept(specimen.stepped(steps).refined(across))
 }
 
 test "pores keep every rule on the largest cap" {
   set_time_limit(5m)
-  (cap, habit) = largest()
-  expect_rules_kept(cap, habit)
+  expect_rules_kept(largest())
 }
 
 test "pores fill the cap" {
-  cap = Cap.new(Description { size: 30, outline: :named(each(Shape.all)) })
-  pores = grow(cap, 1.0, 1)
+  cap = Cap.new(Description { size: 30, outline: :named(each(Shape.all)), spacing: 1 })
+  pores = grow(cap)
   for x in -30..=30 {
     for y in -30..=30 {
       place = point(F64(x), F64(y))

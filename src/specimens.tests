@@ -5,7 +5,6 @@ import ./cap { Cap, CapSize, Description, Percent, StemPosition }
 import ./outline { Outline, Radii, Radius, Rim }
 import ./plane { Point }
 import ./ruler { Grid, lines_around }
-import ./underside { Habit }
 
 pub data Specimen {
   outline: Outline,
@@ -28,28 +27,31 @@ fn Specimen.stem(self) -> StemPosition {
 
 fn Specimen.stem_diameter(self) -> F64 { max(@size * (F64(@stem_width) / 100.0).powi(2), 0.5) }
 
-pub fn Specimen.cap(self) -> Cap {
-  description = Description {
+fn Specimen.description(self) -> Description {
+  Description {
     outline: @outline,
     size: @size,
     roughness: @roughness,
     stem: @stem(),
     stem_width: @stem_diameter(),
+    has_pores: @has_pores,
+    spacing: @spacing(),
+    forking: @forking,
     seed: @seed,
   }
-
-  Cap.new(description) catch _ { panic("the stem is between the hub and the rim") }
 }
+
+fn cap_of(description: Description) -> Cap {
+  Cap.new(description) catch _ { panic("the stem is inside the rim") }
+}
+
+pub fn Specimen.cap(self) -> Cap { cap_of(@description()) }
 
 pub fn Specimen.spacing(self) -> F64 { (@size / F64(@gills_across)).clamp(0.3, 50.0) }
 
-pub fn Specimen.habit(self) -> Habit {
-  Habit { has_pores: @has_pores, spacing: @spacing(), forking: @forking, seed: @seed }
-}
-
 // The command line that grows this specimen.
 pub fn Specimen.arguments(self) -> Text {
-  growth: Text = if @has_pores { "--pores" } else { "--forking {@forking}" }
+  growth = "--forking {@forking}" + if @has_pores { " --pores" } else { "" }
   "--outline {@outline} --size {@size} --roughness {@roughness} --seed {@seed} "
     + "--stem {@stem()} --stem-width {@stem_diameter()} --spacing {@spacing()} {growth}"
 }
@@ -89,8 +91,7 @@ const dipping_outlines: List<Radii> = [
 
 pub fn dipping_caps() -> List<Cap> {
   dipping_outlines.flat_map(radii => [0.5, 12.0].map(stem_width => {
-    description = Description { outline: :custom(radii), roughness: 0, stem_width }
-    Cap.new(description) catch _ { panic("the usual stem is inside the rim") }
+    cap_of(Description { outline: :custom(radii), roughness: 0, stem_width })
   }))
 }
 
@@ -98,29 +99,22 @@ pub fn dipping_caps() -> List<Cap> {
 pub type Across = Int where 21 <= it <= 1333
 
 // The same specimen, but this many spacings across. It's enlarged if the finest spacing needs that.
-pub fn Specimen.refined(self, across: Int) -> (Cap, Habit) {
+pub fn Specimen.refined(self, across: Int) -> Cap {
   size = max(@size, F64(across) * 0.3)
-  habit = Habit { ..@habit(), spacing: max(size / F64(across), 0.3) }
-  (Specimen { ..self, size }.cap(), habit)
+  spacing = max(size / F64(across), 0.3)
+  cap_of(Description { ..Specimen { ..self, size }.description(), spacing })
 }
 
 // The most that can grow: the largest cap at the finest spacing, with a thin stem near its rim.
-pub fn largest() -> (Cap, Habit) {
-  description = Description {
-    size: 400,
-    stem: StemPosition { right: 0, up: -180 },
-    stem_width: 0.5,
-  }
-
-  cap = Cap.new(description) catch _ { panic("the stem is inside the rim") }
-  (cap, Habit { spacing: 0.3, forking: 50 })
+pub fn largest() -> Cap {
+  stem = StemPosition { right: 0, up: -180 }
+  cap_of(Description { size: 400, stem, stem_width: 0.5, spacing: 0.3, forking: 50 })
 }
 
 // The stem is in one lobe, so gills head across the narrow clefts toward the others.
-pub fn notched_cap() -> Cap {
+pub fn notched() -> Description {
   radii = List.filled_by(90, index => if index % 15 == 7 { Radius(1) } else { Radius(40) })
-  description = Description { outline: :custom(radii), stem: StemPosition { right: 0, up: 25 } }
-  Cap.new(description) catch _ { panic("the stem is in the top lobe") }
+  Description { outline: :custom(radii), stem: StemPosition { right: 0, up: 25 } }
 }
 
 // Scattered places on a cap that are farther than `margin` from its rim and its stem.

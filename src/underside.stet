@@ -1,19 +1,12 @@
 // A cap with its gills or pores fully grown, and how freely each part of them sheds spores.
 import random
-import ./cap { Cap, Percent, Spacing }
+import ./cap { Cap, Description }
 import ./faces { Faces }
 import ./gills { Gaps, Gill }
 import ./noise { Noise }
 import ./plane { Point, heading }
 import ./pores { Pore }
 import ./rim_distance { RimDistance }
-
-pub data Habit {
-  has_pores: Bool = false,
-  spacing: Spacing = 1.2,
-  forking: Percent = 15,
-  seed: Int = 1,
-}
 
 pub type Growth = gills(List<Gill>) | pores(List<Pore>)
 pub type NothingGrew {}
@@ -24,22 +17,13 @@ pub NothingGrew is Shown {
   }
 }
 
-pub type Underside {
-  pub readonly cap: Cap,
-  pub readonly spacing: Spacing,
-  pub readonly growth: Growth,
-  pub readonly faces: Faces,
-}
+pub type Underside { pub readonly cap: Cap, pub readonly growth: Growth, pub readonly faces: Faces }
   // The stem that no spore is released from is all of this cap's stem.
   claim F64(@faces.stem.radius) >= @cap.stem_radius * 1000.0
 
-pub fn Underside.grow(take cap: Cap, habit: Habit) -> Underside {
-  Habit { spacing, forking, seed, .. } = habit
-  growth: Growth = if habit.has_pores {
-    :pores(pores.grow(cap, spacing, seed))
-  } else {
-    :gills(gills.grow(cap, spacing, forking, seed))
-  }
+pub fn Underside.grow(take cap: Cap) -> Underside {
+  Description { has_pores, spacing, seed, .. } = cap.description
+  growth: Growth = if has_pores { :pores(pores.grow(cap)) } else { :gills(gills.grow(cap)) }
 
   var rng = random.stream(seed, 2)
   ripeness = Ripeness.new(cap, edit rng)
@@ -52,8 +36,10 @@ pub fn Underside.grow(take cap: Cap, habit: Habit) -> Underside {
   }
 
   if faces.is_empty() { fail NothingGrew {} }
-  Underside { cap, spacing, growth, faces }
+  Underside { cap, growth, faces }
 }
+
+pub fn Underside.spacing(self) -> F64 { @cap.description.spacing }
 
 // Some gills and pores shed more freely than their neighbors.
 fn random_vigor(edit rng: random.Rng) -> F64 { 0.45 + 0.75 * rng.float() }

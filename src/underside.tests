@@ -2,7 +2,7 @@ import ./cap { Description }
 import ./specimens { Specimen, open_places }
 
 test "spores are released from under the cap, and not from the stem" (specimen: Specimen) {
-  underside = Underside.grow(specimen.cap(), specimen.habit()) catch NothingGrew(_) { return }
+  underside = Underside.grow(specimen.cap()) catch NothingGrew(_) { return }
   for index in 0..=200 {
     release = underside.faces.release(F64(index) / 200.0, index % 2 * 1000)
     expect release.place().length() > underside.cap.stem_radius
@@ -11,15 +11,20 @@ test "spores are released from under the cap, and not from the stem" (specimen: 
 }
 
 test "a cap with no room for gills is refused" {
-  expect Underside.grow(Cap.new(Description { stem_width: 100 }), Habit {}) fails NothingGrew {}
-  expect Underside.grow(Cap.new(Description { size: 5 }), Habit {
-    spacing: 50,
-  }) fails NothingGrew {}
+  expect Underside.grow(Cap.new(Description { stem_width: 100 })) fails NothingGrew {}
+  expect Underside.grow(Cap.new(Description { size: 5, spacing: 50 })) fails NothingGrew {}
 }
 
 test "fine pores keep clear of a very wide stem" {
-  cap = Cap.new(Description { size: 100, roughness: 0, stem_width: 97.0007 })
-  expect not Underside.grow(cap, Habit { has_pores: true, spacing: 0.3 }).faces.is_empty()
+  cap = Cap.new(Description {
+    size: 100,
+    roughness: 0,
+    stem_width: 97.0007,
+    has_pores: true,
+    spacing: 0.3,
+  })
+
+  expect not Underside.grow(cap).faces.is_empty()
 }
 
 test "any cap thins at its rim, and not far from it" (specimen: Specimen) {

@@ -54,9 +54,9 @@ test "every option reaches the pictures that are saved" (
   breeze: Draft,
   hours: Hours,
 ) with scenarios {
-  grown = Underside.grow(specimen.cap(), specimen.habit()) catch NothingGrew(_) { return }
+  grown = Underside.grow(specimen.cap()) catch NothingGrew(_) { return }
   sheet = Sheet.under(grown.cap, breeze, 50)
-  night = Night.new(grown, breeze, sheet, specimen.seed)
+  night = Night.new(grown, breeze, sheet)
   expected = print.after(night, hours, colors.rgb(255, 0, 0), colors.rgb(0, 0, 255))
   air = "--draft {breeze.strength} --draft-toward {breeze.toward}"
   with_tool(() => {
@@ -221,7 +221,7 @@ test "a longer night keeps the saved print of any cap, in any colors" (
   paper: Ink,
   nights: [Hours; 2],
 ) with scenarios {
-  _ = Underside.grow(specimen.cap(), specimen.habit()) catch NothingGrew(_) { return }
+  _ = Underside.grow(specimen.cap()) catch NothingGrew(_) { return }
   air = "--draft {breeze.strength} --draft-toward {breeze.toward}"
   with_tool(() => {
     in_order = [min(nights[0], nights[1]), max(nights[0], nights[1])]
