@@ -5,7 +5,7 @@ import ./gills { Gill, Kind }
 import ./plane { Point, point }
 import ./plate { PlacedCap, Plate }
 import ./pores { Pore }
-import ./sheet { Sheet }
+import ./sheet { Sheet, usual_pixels }
 import ./underside { Underside }
 
 pub fn draw(underside: Underside, sheet: Sheet) -> Text {
@@ -19,7 +19,7 @@ pub fn draw_plate(plate: Plate, sheet: Sheet, shows_seeds: Bool = false) -> Text
 
 // A cap is drawn in its own frame, and with the pen of its own diagram, however large the plate is.
 fn draw_placed(cap: PlacedCap, shows_seed: Bool) -> Html {
-  pen = pen_for(Sheet.under(cap.underside.cap, Draft {}, 1600))
+  pen = pen_for(Sheet.under(cap.underside.cap, Draft {}, usual_pixels))
   placement = cap.footprint.placement
   name = "line-{cap.line}"
   title: Html = if shows_seed { "<title>seed {cap.seed()}</title>\n" } else { "" }

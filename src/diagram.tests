@@ -2,7 +2,7 @@ import colors
 import ./cap { Cap, CapSize, Description, Percent }
 import ./outline { Radius }
 import ./overlay { Diagram }
-import ./plate_file { Recipe }
+import ./recipe { Recipe }
 import ./sheet { Pixels, Side }
 import ./specimens { Specimen }
 import ./underside { NothingGrew }

@@ -4,7 +4,8 @@ import ./cap { Cap }
 import ./footprint { Footprint }
 import ./night { Hours }
 import ./plane { Point }
-import ./plate_file { Line, Recipe, cap_lines }
+import ./plate_file { Line, cap_lines }
+import ./recipe { Recipe }
 import ./underside { Underside }
 
 const most_caps = 100

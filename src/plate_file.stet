@@ -1,18 +1,15 @@
 // Reads a plate's file, which describes one cap on each line.
 import cli
-import colors { Color }
 import shlex
 import ./cap { CapSize, Description, Percent, Spacing, StemPosition, StemWidth }
 import ./draft { Degrees }
 import ./footprint { Placement }
 import ./night { Hours }
 import ./outline { Outline }
+import ./palette { Opaque }
 import ./plane { Point, point, read_pair }
-import ./print { Opaque }
+import ./recipe { Recipe }
 import ./seeds
-
-// All that belongs to one cap, and not to the sheet.
-pub data Recipe { description: Description = Description {}, color: Color, hours: Hours }
 
 // `number` counts every line of the file, from 1.
 pub data Line { number: Int, bytes: List<u8> }

@@ -1,4 +1,6 @@
-const plain = Recipe { color: print.rust_brown, hours: 10 }
+import colors
+
+const plain = Recipe {}
 
 fn read_line(text: Str, defaults: Recipe = plain, batch: Int? = none) -> (Placement, Recipe) {
   Line { number: 1, bytes: text.bytes }.read(defaults, batch)

@@ -3,7 +3,7 @@ import ./cap { Percent }
 import ./draft { Degrees }
 import ./outline { Shape }
 import ./plane { heading, point }
-import ./plate_file { Recipe }
+import ./recipe { Recipe }
 
 const sheet_size = point(120, 120)
 

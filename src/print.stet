@@ -8,17 +8,6 @@ import ./night {
 import ./plate_night { Dust }
 import ./sheet { Sheet }
 
-pub type Opaque = Color where it.alpha() == 255, "can't be transparent"
-
-pub const rust_brown = colors.rgb(0x5a, 0x2e, 0x1a)
-const cream = colors.rgb(0xf6, 0xf1, 0xe6)
-const charcoal = colors.rgb(0x16, 0x15, 0x18)
-
-// Pale spores only show on dark paper.
-pub fn paper_for(spores: [Color]) -> Color {
-  if spores.all(color => color.to_oklab().0 > 0.68) { charcoal } else { cream }
-}
-
 // Each spore hides this share of the paper that still shows in its pixel. It's fixed, and not
 // fitted to the print, so that a short night looks faint and a spore never fades in a longer one.
 const spore_cover = 0.17

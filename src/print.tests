@@ -20,11 +20,6 @@ test "the table of shares is long enough to hide any paper" {
   expect blend(255, 0, paper_showing[most_spores_seen]) == 255
 }
 
-expect paper_for([rust_brown]) == cream
-expect paper_for([colors.rgb(255, 255, 240)]) == charcoal
-expect paper_for([colors.rgb(255, 255, 240), colors.rgb(230, 230, 250)]) == charcoal
-expect paper_for([colors.rgb(255, 255, 240), rust_brown]) == cream
-
 const one_pixel = Sheet { corner: point(0, 0), pixel_size: 1, columns: 1, rows: 1 }
 
 fn color_of(channels: [u8; 3]) -> Color { colors.rgb(channels[0], channels[1], channels[2]) }

@@ -4,9 +4,11 @@ import ./draft { Draft }
 import ./plane { Bounds, Point, floor, point, read_pair }
 
 pub type Pixels = Int where 50 <= it <= 6000, "must be from 50 to 6000"
+pub const usual_pixels = 1600
 
 pub type Side = F64 where 20.0 <= it <= 1000.0  // in millimeters
 pub data SheetSize { width: Side, height: Side }
+pub const a4 = SheetSize { width: 210, height: 297 }
 
 pub SheetSize is Shown {
   fn text(self) -> Text { "{@width},{@height}" }
