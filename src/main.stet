@@ -6,72 +6,72 @@ import io
 import system
 import ./cap { Cap }
 import ./diagram
-import ./night { Night }
 import ./options { Options }
 import ./palette
 import ./plane { point }
 import ./plate { Plate }
 import ./plate_night
 import ./print
+import ./recipe { Recipe }
 import ./saving { Clash, Destinations }
-import ./sheet { Sheet, a4 }
+import ./sheet { a4 }
+import ./subject { Subject }
 import ./underside { Underside }
 
-fn run(options: Options) {
-  claim before Destinations.save(files, _, _) { identical(files, options.destinations()) }
+fn grow_alone(options: Options) -> Subject {
+  Recipe { description, color, hours } = options.recipe()
+  underside = Underside.grow(Cap.new(description))
 
-  // No spores fall until both pictures have somewhere to go.
-  claim before print.after(_, _, _, _) { Destinations.check_folders returned _ }
-
-  // Stopping it during the slow work can't leave a new picture beside an old one.
-  claim before Destinations.save(_, _, _) { print.after returned _ and diagram.draw returned _ }
-
-  recipe = options.recipe()
-  grown = Underside.grow(Cap.new(recipe.description))
-  paper = Sheet.under(grown.cap, options.breeze(), options.pixels)
+  // A lone cap's own faults are reported before a clash of names, and a plate's after one.
   options.destinations().check_clashes()
-  options.destinations().check_folders()
-
-  fall = Night.new(grown, options.breeze(), paper)
-  paper_color: Color = options.paper else palette.paper_for([recipe.color])
-  picture = print.after(fall, recipe.hours, recipe.color, paper_color)
-  options.destinations().save(picture, diagram.draw(grown, paper))
+  :lone(underside, color, hours)
 }
 
-fn run_plate(options: Options, plate_path: Path) {
-  claim before Destinations.save(files, _, _) { identical(files, options.destinations()) }
-
-  // No spores fall until both pictures have somewhere to go.
-  claim before plate_night.deposit(_, _, _) { Destinations.check_folders returned _ }
-
-  // A plate that's refused, or stopped during the slow work, saves nothing.
-  claim before Destinations.save(_, _, _) {
-    Plate.lay_out returned _ and print.of_dust returned _ and diagram.draw_plate returned _
-  }
-
-  contents = io.read(plate_path)
-  options.destinations().check_clashes(plate_path)
+fn read_plate(options: Options, path: Path) -> Subject {
+  contents = io.read(path)
+  options.destinations().check_clashes(path)
 
   size = options.sheet else a4
   batch: Int? = if options.vary { options.seed } else { none }
-  laid_out = Plate.lay_out(contents, options.recipe(), point(size.width, size.height), batch)
+  plate = Plate.lay_out(contents, options.recipe(), point(size.width, size.height), batch)
+  :plate(plate, shows_seeds: options.vary)
+}
+
+fn run(options: Options) {
+  // No spores fall until both pictures have somewhere to go.
+  claim before print.after(_, _, _, _) { Destinations.check_folders returned _ }
+  claim before plate_night.deposit(_, _, _) { Destinations.check_folders returned _ }
+
+  // A run that's refused, or stopped during the slow work, saves nothing.
+  claim before Destinations.save(_, _, _) {
+    if options.plate is none {
+      print.after returned _ and diagram.draw returned _
+    } else {
+      Plate.lay_out returned _ and print.of_dust returned _ and diagram.draw_plate returned _
+    }
+  }
+
+  // It saves only where the options say.
+  claim before Destinations.save(where_to, _, _) { identical(where_to, options.destinations()) }
+
+  subject = if options.plate is some(file) {
+    read_plate(options, file.path())
+  } else {
+    grow_alone(options)
+  }
+
   options.destinations().check_folders()
 
-  paper = Sheet.of_size(laid_out.size, options.pixels)
-  paper_color: Color = options.paper else palette.paper_for(laid_out.caps.map(each => each.color))
-  picture =
-    print.of_dust(paper, plate_night.deposit(laid_out, options.breeze(), paper), paper_color)
-  options.destinations()
-    .save(picture, diagram.draw_plate(laid_out, paper, shows_seeds: options.vary))
+  paper: Color = options.paper else palette.paper_for(subject.spore_colors())
+  (picture, drawing) = subject.pictures(options.breeze(), options.pixels, paper)
+  options.destinations().save(picture, drawing)
 }
 
 fn main() -> u8 {
   claim never uses files except [files.read, file_details.with_parent, Destinations.save]
 
   options = cli.read<Options>("sporeprint") catch e { return cli.report(e) }
-  {
-    if options.plate is some(file) { run_plate(options, file.path()) } else { run(options) }
-  } catch e {
+  run(options) catch e {
     return match e {
       cap.StemOutsideCap(reason) => io.report(2, "sporeprint: {reason}")
       underside.NothingGrew(reason) => io.report(2, "sporeprint: {reason}")
