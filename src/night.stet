@@ -43,15 +43,19 @@ type Rate = Int where 1 <= it <= 1_000_000_000 * rate_minutes
 pub type Night { underside: read Underside, air: Air, pub readonly sheet: Sheet, rate: Rate }
 
 // A cap that has the sheet to itself sheds a whole number of spores each minute.
-pub fn Night.new(underside: Underside, draft: Draft, sheet: Sheet) -> Night {
+pub fn Night.alone(underside: Underside, draft: Draft, sheet: Sheet) -> Night {
   rate = (floor(spores_per_minute(underside, sheet)) + 1) * rate_minutes
-  Night { underside, air: Air.new(draft, underside.cap), sheet, rate }
+  Night.at_rate(underside, draft, sheet, rate)
 }
 
 // On a plate, a cap may cover so few pixels that rounding up to whole spores would darken it.
 pub fn Night.on_plate(underside: Underside, draft: Draft, sheet: Sheet) -> Night {
   rate = floor(spores_per_minute(underside, sheet) * F64(rate_minutes)) + 1
-  Night { ..Night.new(underside, draft, sheet), rate }
+  Night.at_rate(underside, draft, sheet, rate)
+}
+
+fn Night.at_rate(underside: Underside, draft: Draft, sheet: Sheet, rate: Rate) -> Night {
+  Night { underside, air: Air.new(draft, underside.cap), sheet, rate }
 }
 
 // A larger picture gets more and finer spores, so that each pixel gets about as many.

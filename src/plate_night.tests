@@ -27,7 +27,7 @@ test "a cap's spores are those that it sheds alone, moved and turned" (strength:
   cap = laid_out(["--at 50,70 --turn 90 --outline fan --size 30 --spacing 3 --seed 5"]).caps[0]
   expect cap.seed() == 5
   sheet = Sheet.of_size(sheet_size, 300)
-  alone = Night.new(cap.underside, Draft { strength, toward: 20 }, sheet)
+  alone = Night.alone(cap.underside, Draft { strength, toward: 20 }, sheet)
   fall = Fall.new(cap, Draft { strength, toward: 110 }, sheet)
   for spore in 0..fall.night.released(1) {
     expected = alone.landing(spore).map(place => point(50.0 - place.y, 70.0 + place.x))

@@ -23,7 +23,7 @@ pub fn Subject.pictures(self, draft: Draft, pixels: Pixels, paper: Color) -> (Li
   match self {
     :lone(underside, color, hours) => {
       sheet = Sheet.under(underside.cap, draft, pixels)
-      picture = print.after(Night.new(underside, draft, sheet), hours, color, paper)
+      picture = print.after(Night.alone(underside, draft, sheet), hours, color, paper)
       (picture, diagram.draw(underside, sheet))
     }
     :plate(plate, shows_seeds) => {

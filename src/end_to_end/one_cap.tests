@@ -56,7 +56,7 @@ test "every option reaches the pictures that are saved" (
 ) with scenarios {
   grown = Underside.grow(specimen.cap()) catch NothingGrew(_) { return }
   sheet = Sheet.under(grown.cap, breeze, 50)
-  night = Night.new(grown, breeze, sheet)
+  night = Night.alone(grown, breeze, sheet)
   expected = print.after(night, hours, colors.rgb(255, 0, 0), colors.rgb(0, 0, 255))
   air = "--draft {breeze.strength} --draft-toward {breeze.toward}"
   with_tool(() => {
