@@ -93,11 +93,17 @@ pub fn Rim.moved(self, by: Point) -> Rim {
 pub fn Rim.contains(self, place: Point) -> Bool { @inset(place) > 0.0 }
 
 // Whether all of a path is inside. Its points may be when it isn't, if it passes over a notch.
-pub fn Rim.contains_path(self, path: [Point]) -> Bool {
+pub fn Rim.contains_path(self, path: [Point]) -> Bool { @has_on_one_side(path, is_inside: true) }
+
+// Whether any of a path is inside. It may be when its points aren't, if it passes over a lobe.
+pub fn Rim.meets_path(self, path: [Point]) -> Bool { not @has_on_one_side(path, is_inside: false) }
+
+// Whether the whole of a path is inside, or else whether the whole of it is outside.
+fn Rim.has_on_one_side(self, path: [Point], is_inside: Bool) -> Bool {
   var sector_before = 0
   for index, place in path {
     sector = @sector_at(place)
-    if not (@inset_in(sector, place) > 0.0) { return false }
+    if (@inset_in(sector, place) > 0.0) != is_inside { return false }
     if index > 0 and @has_edge_between(path[index - 1], sector_before, place, sector) {
       return false
     }
@@ -106,22 +112,6 @@ pub fn Rim.contains_path(self, path: [Point]) -> Bool {
   }
 
   true
-}
-
-// Whether any of a path is inside. It may be when its points aren't, if it passes over a lobe.
-pub fn Rim.meets_path(self, path: [Point]) -> Bool {
-  var sector_before = 0
-  for index, place in path {
-    sector = @sector_at(place)
-    if @inset_in(sector, place) > 0.0 { return true }
-    if index > 0 and @has_edge_between(path[index - 1], sector_before, place, sector) {
-      return true
-    }
-
-    sector_before = sector
-  }
-
-  false
 }
 
 // Whether the line between two places on one side of the rim meets the edge of a sector that it
