@@ -34,49 +34,53 @@ fn blend(over: u8, under: u8, showing: F64) -> u8 {
 
 fn header(sheet: Sheet) -> Text { "P6\n{sheet.columns} {sheet.rows}\n255\n" }
 
-// `counts` has the number of spores on each pixel of the sheet.
-fn develop(sheet: Sheet, counts: [u32], spores: Color, paper: Color) -> List<u8> {
-  require counts.size == sheet.columns * sheet.rows
+// `pixels` has what lies on each pixel of the sheet, and `color_of` turns one into its color.
+fn develop<T>(sheet: Sheet, pixels: [T], color_of: pure fn(T) -> [u8; 3]) -> List<u8> {
+  require pixels.size == sheet.columns * sheet.rows
 
-  // A pixel's color depends on its own spores, and on no others.
-  spec start = header(sheet).size
-  claim result.size == start + counts.size * 3 and result[..start] == header(sheet).bytes
-  claim every i in start..result.size {
-    result[i] == shade(counts[(i - start) / 3], spores, paper)[(i - start) % 3]
-  }
+  claim is_ppm_of(result, sheet, pixels, color_of)
 
   var picture = header(sheet).into_bytes()
-  picture.reserve(counts.size * 3)
-  for count in counts { picture.extend(shade(count, spores, paper)) }
+  picture.reserve(pixels.size * 3)
+  for pixel in pixels { picture.extend(color_of(pixel)) }
 
   picture
 }
 
-// The picture that's left when the cap has rested for this long.
+spec fn is_ppm_of<T>(
+  ppm: [u8],
+  sheet: Sheet,
+  pixels: [T],
+  color_of: pure fn(T) -> [u8; 3],
+) -> Bool {
+  start = header(sheet).size
+  ppm.size == start + pixels.size * 3
+    and ppm[..start] == header(sheet).bytes
+    and every i in start..ppm.size { ppm[i] == color_of(pixels[(i - start) / 3])[(i - start) % 3] }
+}
+
+// The picture that's left when a lone cap has rested for this long.
 pub fn after(night: Night, hours: Hours, spores: Color, paper: Color) -> List<u8> {
-  develop(night.sheet, night.deposit(minutes_in(hours)), spores, paper)
+  of_counts(night.sheet, night.deposit(minutes_in(hours)), spores, paper)
+}
+
+fn of_counts(sheet: Sheet, counts: [u32], spores: Color, paper: Color) -> List<u8> {
+  // A pixel's color depends on its own spores, and on no others.
+  claim is_ppm_of(result, sheet, counts, count => shade(count, spores, paper))
+
+  develop(sheet, counts, count => shade(count, spores, paper))
+}
+
+// The picture of a plate.
+pub fn of_dust(sheet: Sheet, dust: [Dust], paper: Color) -> List<u8> {
+  // A pixel is shaded as if all of its spores had their mixed color.
+  claim is_ppm_of(result, sheet, dust, here => shade_dust(here, paper))
+
+  develop(sheet, dust, here => shade_dust(here, paper))
 }
 
 fn shade_dust(dust: Dust, paper: Color) -> [u8; 3] {
   shade(dust.spores, dust.color() else paper, paper)
-}
-
-// The picture of a plate. `dust` has what lies on each pixel of the sheet.
-pub fn of_dust(sheet: Sheet, dust: [Dust], paper: Color) -> List<u8> {
-  require dust.size == sheet.columns * sheet.rows
-
-  // A pixel is shaded as if all of its spores had their mixed color.
-  spec start = header(sheet).size
-  claim result.size == start + dust.size * 3 and result[..start] == header(sheet).bytes
-  claim every i in start..result.size {
-    result[i] == shade_dust(dust[(i - start) / 3], paper)[(i - start) % 3]
-  }
-
-  var picture = header(sheet).into_bytes()
-  picture.reserve(dust.size * 3)
-  for here in dust { picture.extend(shade_dust(here, paper)) }
-
-  picture
 }
 
 // A longer night has the same frame, and no pixel's red, green or blue fades back toward the paper.

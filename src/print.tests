@@ -2,7 +2,7 @@ import ./plane { point }
 
 test "a picture runs from bare paper to the spores' color" {
   sheet = Sheet { corner: point(0, 0), pixel_size: 1, columns: 3, rows: 1 }
-  picture = develop(sheet, [0, 1, 1000], colors.rgb(0, 50, 200), colors.rgb(100, 250, 0))
+  picture = of_counts(sheet, [0, 1, 1000], colors.rgb(0, 50, 200), colors.rgb(100, 250, 0))
   pixels: List<u8> = [100, 250, 0, 83, 216, 34, 0, 50, 200]
   expect picture == concat(["P6\n3 1\n255\n", pixels])
 }
@@ -32,7 +32,7 @@ test "a plate's spores of one color print as they do alone" (
   var dust = Dust {}
   for _ in 0..count { dust.add(color_of(spores)) }
   expect of_dust(one_pixel, [dust], color_of(paper))
-    == develop(one_pixel, [u32(count)], color_of(spores), color_of(paper))
+    == of_counts(one_pixel, [u32(count)], color_of(spores), color_of(paper))
 }
 
 test "mixed spores hide as much paper as one color would, and mix by their numbers" (
