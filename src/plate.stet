@@ -57,16 +57,13 @@ pub fn Plate.lay_out(contents: [u8], defaults: Recipe, size: Point, batch: Int? 
   Plate { size, caps: take layout.caps }
 }
 
-// `tried` also has the caps that were refused once they were on the sheet, so that every line
-// that overlaps another is named.
-type Layout { size: Point, caps: List<PlacedCap> = [], tried: List<Tried> = [] }
+type Layout { size: Point, caps: List<PlacedCap> = [], rejects: List<Reject> = [] }
   claim every cap in @caps { cap.footprint.fits(@size) }
-  claim every cap in @caps {
-    any other in @tried { identical(other.footprint, cap.footprint) }
-  }
   claim are_apart(@caps)
 
-type Tried { line: Int, footprint: Footprint }
+// A cap that was refused once it was on the sheet. It's kept so that a line that overlaps it is
+// named.
+type Reject { line: Int, footprint: Footprint }
 
 type Misplaced = off_sheet | overlapping(List<Int>)
 
@@ -87,19 +84,25 @@ fn Layout.add(edit self, line: Line, defaults: Recipe, batch: Int?) {
   footprint = Footprint.new(Cap.new(description), placement)
   if not footprint.fits(@size) { fail Misplaced.off_sheet }
 
-  in_the_way = @tried.filter(other => other.footprint.overlaps(footprint)).map(other => other.line)
-  prove if in_the_way.is_empty() {
-    every other in @tried { not other.footprint.overlaps(footprint) }
+  // Growing comes last, so that there's never more to grow than would fill the sheet.
+  underside = {
+    @check_clear(footprint)
+    Underside.grow(footprint.cap)
+  } catch e {
+    @rejects.push(Reject { line: line.number, footprint })
+    fail e
   }
 
-  prove if in_the_way.is_empty() {
+  @caps.push(PlacedCap { line: line.number, footprint, underside, color, hours })
+}
+
+// Fails with every earlier line whose cap is in the way.
+fn Layout.check_clear(self, footprint: Footprint) {
+  claim if succeeds {
     every cap in @caps { not cap.footprint.overlaps(footprint) }
   }
 
-  @tried.push(Tried { line: line.number, footprint })
-  if not in_the_way.is_empty() { fail Misplaced.overlapping(in_the_way) }
-
-  // Growing comes last, so that there's never more to grow than would fill the sheet.
-  underside = Underside.grow(footprint.cap)
-  @caps.push(PlacedCap { line: line.number, footprint, underside, color, hours })
+  lines = @caps.filter_map(cap => if cap.footprint.overlaps(footprint) { cap.line } else { none })
+    + @rejects.filter_map(cap => if cap.footprint.overlaps(footprint) { cap.line } else { none })
+  if not lines.is_empty() { fail Misplaced.overlapping(lines.sorted()) }
 }

@@ -49,6 +49,13 @@ test "every line at fault is named, and no other" {
   ]
 }
 
+test "the lines that a cap overlaps are named in order, whether or not they were refused" {
+  expect faults(["--at 50,50 --stem-width 21", "--at 80,50", "--at 65,50"]) == [
+    "line 1: nothing has room to grow: try a smaller --stem-width or --spacing",
+    "line 3: the cap overlaps line 1 and line 2",
+  ]
+}
+
 test "a cap has the underside that it has alone" (specimen: Specimen, turn: Degrees) {
   alone = Underside.grow(specimen.cap()) catch NothingGrew(_) { return }
   contents = "--at 20,20 --seed 9\n--at 700,700 --turn {turn} {specimen.arguments()}"
