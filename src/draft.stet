@@ -5,6 +5,7 @@ import ./cap { Cap, Percent }
 import ./noise { Noise }
 import ./plane { Point, heading, point }
 import ./rim_distance { RimDistance }
+import ./streams { Stream }
 
 pub type Degrees = F64 where -360.0 <= it <= 360.0, "must be from -360 to 360"
 
@@ -27,7 +28,7 @@ pub type Air {
 }
 
 pub fn Air.new(draft: Draft, cap: Cap) -> Air {
-  var rng = random.stream(cap.description.seed, 3)
+  var rng = Stream.air.start(cap.description.seed)
   size = cap.bounds().longer_side()
   Air {
     draft,

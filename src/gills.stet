@@ -6,6 +6,7 @@ import ./front { Front, Gap, Tip, turn }
 import ./noise { Noise }
 import ./plane { Point, floor, heading, micrometers }
 import ./stem { Stem }
+import ./streams { Stream }
 
 // A full gill starts at the stem, a short one in the open, and a fork on the side of another gill.
 pub type Kind = full | short | fork
@@ -24,7 +25,7 @@ pub fn grow(cap: Cap) -> List<Gill> {
   Description { spacing, forking, seed, .. } = cap.description
   reach = cap.reach()
   step = micrometers((reach / 200.0).clamp(0.05, spacing))
-  var rng = random.stream(seed, 1)
+  var rng = Stream.growth.start(seed)
   var grower = Grower {
     cap,
     stem: cap.stem(),

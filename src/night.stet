@@ -1,9 +1,9 @@
 // The fall of spores. They're numbered in the order of their release, and each one's fate follows
 // from its number. A Night doesn't know how long it will last, so that can't move a spore.
-import random
 import ./draft { Air, Draft }
 import ./plane { Point, floor, point }
 import ./sheet { Sheet }
+import ./streams { Stream }
 import ./underside { Underside }
 
 pub type Hours = F64 where 0.0 <= it <= 72.0, "must be from 0 to 72"
@@ -75,8 +75,7 @@ pub fn Night.released(self, minutes: Minutes) -> Size {
 
 // Returns where a spore comes to rest, or none if it sticks to the side of the stem.
 pub fn Night.landing(self, spore: Size) -> Point? {
-  // The streams with small numbers grow the cap.
-  var rng = random.stream(@underside.cap.description.seed, spore + 100)
+  var rng = Stream.spore(spore).start(@underside.cap.description.seed)
   release = @underside.faces.release(rng.float(), rng.below(1001))
 
   // It's shot clear of the gill's edge, which leaves a pale line, and then wavers as it falls. A

@@ -1,7 +1,7 @@
 // The shape of a cap's rim, which is given by its radii at equal angles, clockwise from the top.
 import math { tau }
-import random
 import ./plane { Bounds, Point, bearing, floor, heading, lines_meet, point }
+import ./streams { Stream }
 
 // Only the proportions matter, so the radii can be in any unit.
 pub type Radius = F64 where 0.1 <= it <= 1000.0
@@ -211,7 +211,7 @@ type Ripple { waves: F64, height: F64, phase: F64 }
 fn Ripple.height_at(self, turns: F64) -> F64 { @height * ((@waves * turns + @phase) * tau).sin() }
 
 fn random_ripples(seed: Int) -> List<Ripple> {
-  var rng = random.new(seed)
+  var rng = Stream.rim.start(seed)
   List.filled_by(30, index => {
     waves = F64(index + 2)
     Ripple { waves, height: 0.2 * rng.float() / waves.pow(1.2), phase: rng.float() }

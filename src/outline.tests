@@ -1,3 +1,4 @@
+import random
 import ./cap { CapSize }
 import ./ruler { Line, is_inside_polygon, lines_around }
 import ./specimens { Steps }

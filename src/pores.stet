@@ -1,11 +1,11 @@
 // Grows pores outward from the stem. Each one starts in a gap, and widens until it meets the
 // others.
 import math { tau }
-import random
 import ./cap { Cap, Description }
 import ./outline { Rim }
 import ./plane { Bounds, Point, floor, heading, point }
 import ./stem { Stem }
+import ./streams { Stream }
 
 // The mouth is a convex polygon around the center.
 pub data Pore { center: Point, mouth: List<Point> }
@@ -73,7 +73,7 @@ fn Layout.add(edit self, center: Point) {
 // Tries places around ever wider rings, and starts a pore wherever no other is within the spacing.
 fn lay_out(cap: Cap, first_radius: F64) -> Layout {
   Description { spacing, seed, .. } = cap.description
-  var rng = random.stream(seed, 1), layout = Layout.new(cap.bounds(), spacing)
+  var rng = Stream.growth.start(seed), layout = Layout.new(cap.bounds(), spacing)
   step = spacing * 0.3
   for ring in 0..floor((cap.reach() - first_radius) / step) + 1 {
     radius = first_radius + F64(ring) * step

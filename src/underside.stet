@@ -7,6 +7,7 @@ import ./noise { Noise }
 import ./plane { Point, heading }
 import ./pores { Pore }
 import ./rim_distance { RimDistance }
+import ./streams { Stream }
 
 pub type Growth = gills(List<Gill>) | pores(List<Pore>)
 pub type NothingGrew {}
@@ -25,7 +26,7 @@ pub fn Underside.grow(take cap: Cap) -> Underside {
   Description { has_pores, spacing, seed, .. } = cap.description
   growth: Growth = if has_pores { :pores(pores.grow(cap)) } else { :gills(gills.grow(cap)) }
 
-  var rng = random.stream(seed, 2)
+  var rng = Stream.ripeness.start(seed)
   ripeness = Ripeness.new(cap, edit rng)
   var faces = Faces.new(cap.stem())
   match growth {
