@@ -7,8 +7,8 @@ pub type Micrometers = Int where 0 <= it <= 1_000_000
 
 pub data Tip { gill: Size, angle: Int }
 
-// The open stretch of the ring between two angles.
-pub data Gap { start: Int, end: Int }
+// The open stretch of the ring between two angles, such as the gap between two tips.
+pub data Arc { start: Int, end: Int }
 
 pub type Front {
   pub readonly spacing: Micrometers,
@@ -23,20 +23,20 @@ pub type Front {
 pub fn Front.new(spacing: Micrometers, radius: Micrometers) -> Front { Front { spacing, radius } }
 
 // The gap that's clockwise from a tip. A ring with no tips is all one gap, whose index is 0.
-pub fn Front.gap(self, index: Size) -> Gap {
+pub fn Front.gap(self, index: Size) -> Arc {
   require index < max(@tips.size, 1)
 
-  if @tips.is_empty() { return Gap { start: 0, end: turn } }
+  if @tips.is_empty() { return Arc { start: 0, end: turn } }
   end = if index + 1 < @tips.size { @tips[index + 1].angle } else { @tips[0].angle + turn }
-  Gap { start: @tips[index].angle, end }
+  Arc { start: @tips[index].angle, end }
 }
 
 // The gap that's counterclockwise from a tip.
-pub fn Front.gap_before(self, index: Size) -> Gap {
+pub fn Front.gap_before(self, index: Size) -> Arc {
   require index < @tips.size
 
   start = if index > 0 { @tips[index - 1].angle } else { @tips[@tips.size - 1].angle - turn }
-  Gap { start, end: @tips[index].angle }
+  Arc { start, end: @tips[index].angle }
 }
 
 // Whether an arc of the ring is longer than the spacing. 6.28 is a little under two pi, so an arc
@@ -75,7 +75,7 @@ pub fn Front.admit(edit self, index: Size, tip: Tip) -> Bool {
   claim @tips == if result { (old @tips)[..slot] + [tip] + (old @tips)[slot..] } else { old @tips }
   claim @radius == old @radius and @spacing == old @spacing
 
-  Gap { start, end } = @gap(index)
+  Arc { start, end } = @gap(index)
   is_wide = 628 * @radius * (end - start) > 100 * @spacing * turn
   if not (is_wide and start < tip.angle < end) { return false }
   @tips.insert(min(index + 1, @tips.size), tip)

@@ -2,7 +2,7 @@
 import math { tau }
 import random
 import ./cap { Cap, Description }
-import ./front { Front, Gap, Tip, turn }
+import ./front { Front, Arc, Tip, turn }
 import ./noise { Noise }
 import ./plane { Point, floor, heading, micrometers }
 import ./stem { Stem }
@@ -11,13 +11,13 @@ import ./streams { Stream }
 // A full gill starts at the stem, a short one in the open, and a fork on the side of another gill.
 pub type Kind = full | short | fork
 
-// The path has a point on each ring that the gill reached, and `gaps` has an item for each segment.
-pub data Gill { kind: Kind, path: List<Point>, gaps: List<Gaps> = [] }
+// The path has a point on each ring that the gill reached, and each segment has its gap widths.
+pub data Gill { kind: Kind, path: List<Point>, gap_widths: List<GapWidths> = [] }
 
 fn Gill.end(self) -> Point { @path[@path.size - 1] }
 
-// The gaps on a gill's counterclockwise and clockwise sides, as shares of the spacing.
-pub data Gaps { before: F64, after: F64 }
+// How wide the gaps are on a gill's counterclockwise and clockwise sides, as shares of the spacing.
+pub data GapWidths { before: F64, after: F64 }
 
 pub fn grow(cap: Cap) -> List<Gill> {
   claim every gill in result { cap.stem().misses_path(gill.path) }
@@ -79,7 +79,7 @@ type Grower {
 
 fn Grower.radius(self) -> F64 { F64(@front.radius) / 1000.0 }
 
-fn Grower.width(self, gap: Gap) -> F64 { F64(gap.end - gap.start) / F64(turn) * tau * @radius() }
+fn Grower.width(self, gap: Arc) -> F64 { F64(gap.end - gap.start) / F64(turn) * tau * @radius() }
 
 // The angle of an arc of the ring that has this length.
 fn Grower.angle_of(self, length: F64) -> Int { floor(length / (tau * @radius()) * F64(turn)) }
@@ -106,16 +106,16 @@ fn Grower.advance(edit self, next_radius: Int) {
       )
     }
 
-    gaps = @gaps_beside(index)
+    widths = @widths_beside(index)
     edit gill = @shoots[tip.gill].gill
     gill.path.push(place_at(radius, tip.angle))
-    gill.gaps.push(gaps)
+    gill.gap_widths.push(widths)
   }
 }
 
 // A gill only feels so much of a gap, since the one beside the rim may run on around the ring.
-fn Grower.gaps_beside(self, index: Size) -> Gaps {
-  Gaps {
+fn Grower.widths_beside(self, index: Size) -> GapWidths {
+  GapWidths {
     before: min(@width(@front.gap_before(index)) / @spacing, 1.3),
     after: min(@width(@front.gap(index)) / @spacing, 1.3),
   }
@@ -123,7 +123,7 @@ fn Grower.gaps_beside(self, index: Size) -> Gaps {
 
 // A tip leans away from its nearer neighbor, which evens out the gaps, and wanders a little.
 fn Grower.swerve(self, index: Size) -> Int {
-  Gaps { before, after } = @gaps_beside(index)
+  GapWidths { before, after } = @widths_beside(index)
   place = place_at(@radius(), @front.tips[index].angle)
   slope = 0.2 * (after - before) + 0.12 * @sway.at(place) + 0.05 * @wobble.at(place)
 

@@ -3,7 +3,9 @@ import ./cap { Description, StemPosition }
 import ./outline { Shape }
 import ./plane { bearing, point }
 import ./ruler { Grid, Line, lines_along, lines_around }
-import ./specimens { Across, Specimen, Steps, dipping_caps, largest, notched, open_places }
+import ./specimens {
+  FewAcross, ManyAcross, Specimen, Steps, dipping_caps, largest, notched, open_places,
+}
 
 fn expect_no_crossing(gills: [Gill], spacing: F64) {
   lines = gills.flat_map(gill => lines_along(gill.path))
@@ -98,7 +100,7 @@ fn expect_rules_kept(cap: Cap) {
   expect_filled(cap, gills, spacing)
 }
 
-test "gills keep every rule on a finely spaced cap" (specimen: Specimen, across: Across) {
+test "gills keep every rule on a finely spaced cap" (specimen: Specimen, across: ManyAcross) {
   set_time_limit(120s)
   expect_rules_kept(specimen.refined(across))
 }
@@ -106,8 +108,6 @@ test "gills keep every rule on a finely spaced cap" (specimen: Specimen, across:
 test "gills keep every rule beside a sudden dip" {
   for cap in dipping_caps() { expect_rules_kept(cap) }
 }
-
-type FewAcross = Int where 8 <= it <= 150  // This keeps the test quick.
 
 test "gills keep every rule on a cap of arcs and steps" (
   specimen: Specimen,
@@ -176,7 +176,7 @@ test "a gill knows which side its wider gap is on" {
     next = (parent.path.find(start) else panic("it was just found")) + 1
     if parent.path.get(next) is some(sibling) {
       is_clockwise = sibling.cross(gill.path[1]) > 0.0
-      expect is_clockwise == (gill.gaps[0].after > gill.gaps[0].before)
+      expect is_clockwise == (gill.gap_widths[0].after > gill.gap_widths[0].before)
     }
   }
 }

@@ -23,12 +23,12 @@ pub fn grow(cap: Cap) -> List<Pore> {
   // a mouth's side is at most twice its radius.
   inner_radius = cap.bare_radius().hypot(spacing * widest_radius * 1.5)
   room = Room { rim: cap.rim, stem: cap.stem(), inner_radius }
-  layout = lay_out(cap, inner_radius + spacing * 0.3)
-  layout.centers.filter_map(center => room.fit(center, open_mouth(layout, center)))
+  grid = place_centers(cap, inner_radius + spacing * 0.3)
+  grid.centers.filter_map(center => room.fit(center, open_mouth(grid, center)))
 }
 
 // The pores' centers, with a grid to find the nearby ones. A cell is too small to hold two.
-type Layout {
+type CenterGrid {
   spacing: F64,
   corner: Point,
   columns: Int,
@@ -36,22 +36,22 @@ type Layout {
   centers: List<Point> = [],
 }
 
-fn Layout.new(bounds: Bounds, spacing: F64) -> Layout {
+fn CenterGrid.new(bounds: Bounds, spacing: F64) -> CenterGrid {
   // The margin lets a search around any center stay on the grid.
   margin = point(spacing, spacing) * 3
   cells_across = (bounds.size() + margin * 2) / (spacing * 0.7)
   columns = floor(cells_across.x) + 1
   cells = List<u32?>.filled(columns * (floor(cells_across.y) + 1), none)
-  Layout { spacing, corner: bounds.low - margin, columns, cells }
+  CenterGrid { spacing, corner: bounds.low - margin, columns, cells }
 }
 
-fn Layout.cell_at(self, place: Point) -> (Int, Int) {
+fn CenterGrid.cell_at(self, place: Point) -> (Int, Int) {
   offset = (place - @corner) / (@spacing * 0.7)
   (floor(offset.x), floor(offset.y))
 }
 
 // Calls `found` for the centers within `distance` of a place, and stops if it returns true.
-fn Layout.any_near(self, place: Point, distance: F64, found: fn(Point) -> Bool) -> Bool {
+fn CenterGrid.any_near(self, place: Point, distance: F64, found: fn(Point) -> Bool) -> Bool {
   (left, top) = @cell_at(place - point(distance, distance))
   (right, bottom) = @cell_at(place + point(distance, distance))
   for row in top..=bottom {
@@ -64,16 +64,16 @@ fn Layout.any_near(self, place: Point, distance: F64, found: fn(Point) -> Bool) 
   false
 }
 
-fn Layout.add(edit self, center: Point) {
+fn CenterGrid.add(edit self, center: Point) {
   (column, row) = @cell_at(center)
   @cells[row * @columns + column] = u32(@centers.size)
   @centers.push(center)
 }
 
 // Tries places around ever wider rings, and starts a pore wherever no other is within the spacing.
-fn lay_out(cap: Cap, first_radius: F64) -> Layout {
+fn place_centers(cap: Cap, first_radius: F64) -> CenterGrid {
   Description { spacing, seed, .. } = cap.description
-  var rng = Stream.growth.start(seed), layout = Layout.new(cap.bounds(), spacing)
+  var rng = Stream.growth.start(seed), grid = CenterGrid.new(cap.bounds(), spacing)
   step = spacing * 0.3
   for ring in 0..floor((cap.reach() - first_radius) / step) + 1 {
     radius = first_radius + F64(ring) * step
@@ -82,22 +82,22 @@ fn lay_out(cap: Cap, first_radius: F64) -> Layout {
     for attempt in 0..tries {
       turns = first_turn + (F64(attempt) + rng.float()) / F64(tries)
       place = heading(turns) * (radius + rng.float() * step)
-      if cap.rim.contains(place) and not layout.any_near(place, spacing, _ => true) {
-        layout.add(place)
+      if cap.rim.contains(place) and not grid.any_near(place, spacing, _ => true) {
+        grid.add(place)
       }
     }
   }
 
-  layout
+  grid
 }
 
 // Starts with a round mouth, and cuts it back to the wall that it shares with each neighbor.
-fn open_mouth(layout: Layout, center: Point) -> List<Point> {
-  radius = layout.spacing * widest_radius
+fn open_mouth(grid: CenterGrid, center: Point) -> List<Point> {
+  radius = grid.spacing * widest_radius
   var mouth = List.filled_by(10, corner => center + heading(F64(corner) / 10.0) * radius)
-  _ = layout.any_near(center, radius * 2.0 + layout.spacing * wall, neighbor => {
+  _ = grid.any_near(center, radius * 2.0 + grid.spacing * wall, neighbor => {
     if (neighbor - center).normalize() is some(toward) {
-      limit = center.mix(neighbor, 0.5).dot(toward) - layout.spacing * wall / 2.0
+      limit = center.mix(neighbor, 0.5).dot(toward) - grid.spacing * wall / 2.0
       mouth = cut(mouth, toward, limit)
     }
 

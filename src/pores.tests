@@ -1,7 +1,7 @@
 import ./cap { Description }
 import ./outline { Shape }
 import ./ruler { Grid, Line, lines_around }
-import ./specimens { Specimen, Steps, dipping_caps, largest, notched, open_places }
+import ./specimens { FewAcross, Specimen, Steps, dipping_caps, largest, notched, open_places }
 
 fn centers_of(pores: [Pore], spacing: F64) -> Grid {
   Grid.of(pores.map(pore => Line { start: pore.center, end: pore.center }), spacing * 3.0)
@@ -59,9 +59,7 @@ fn expect_rules_kept(cap: Cap) {
 }
 
 // Pores are slower to grow than gills, so the largest cap has a test of its own.
-type Across = Int where 8 <= it <= 150
-
-test "pores keep every rule on a finely spaced cap" (specimen: Specimen, across: Across) {
+test "pores keep every rule on a finely spaced cap" (specimen: Specimen, across: FewAcross) {
   set_time_limit(120s)
   expect_rules_kept(specimen.refined(across))
 }
@@ -73,7 +71,7 @@ test "pores keep every rule beside a sudden dip" {
 test "pores keep every rule on a cap of arcs and steps" (
   specimen: Specimen,
   steps: Steps,
-  across: Across,
+  across: FewAcross,
 ) {
   set_time_limit(120s)
   expect_rules_kept(specimen.stepped(steps).refined(across))

@@ -96,7 +96,8 @@ pub fn dipping_caps() -> List<Cap> {
 }
 
 // How many spacings a cap is across. The default cap is 67, and the limits allow 1,333.
-pub type Across = Int where 21 <= it <= 1333
+pub type ManyAcross = Int where 21 <= it <= 1333
+pub type FewAcross = Int where 8 <= it <= 150  // This keeps a test quick.
 
 // The same specimen, but this many spacings across. It's enlarged if the finest spacing needs that.
 pub fn Specimen.refined(self, across: Int) -> Cap {

@@ -2,7 +2,7 @@
 import random
 import ./cap { Cap, Description }
 import ./faces { Faces }
-import ./gills { Gaps, Gill }
+import ./gills { GapWidths, Gill }
 import ./noise { Noise }
 import ./plane { Point, heading }
 import ./pores { Pore }
@@ -60,7 +60,7 @@ fn add_pore(edit faces: Faces, pore: Pore, vigor: F64, ripeness: Ripeness) {
 fn add_gill(edit faces: Faces, gill: Gill, spacing: F64, vigor: F64, ripeness: Ripeness) {
   proved require faces.stem.misses_path(gill.path)
 
-  var length = 0.0, gaps = gill.gaps[0]
+  var length = 0.0, widths = gill.gap_widths[0]
   for index in 1..gill.path.size {
     start = gill.path[index - 1]
     end = gill.path[index]
@@ -70,14 +70,17 @@ fn add_gill(edit faces: Faces, gill: Gill, spacing: F64, vigor: F64, ripeness: R
 
     // A new neighbor is too shallow to stop spores at first, so a gap seems to narrow gradually.
     lag = (-stretch / (spacing * 3.0)).exp()
-    Gaps { before, after } = gill.gaps[index - 1]
-    gaps = Gaps { before: eased(gaps.before, before, lag), after: eased(gaps.after, after, lag) }
+    GapWidths { before, after } = gill.gap_widths[index - 1]
+    widths = GapWidths {
+      before: eased(widths.before, before, lag),
+      after: eased(widths.after, after, lag),
+    }
 
     // Spores are shot to just past the middle of each gap, and a narrow gap lets fewer out. They
     // go along the ring, since shots that were square to the gill would leave a notch at each bend.
     throw = start.perpendicular() * (spacing * 0.56 / start.length())
-    faces.add(start, end, throw * gaps.after, depth * gaps.after.sqrt())
-    faces.add(start, end, -throw * gaps.before, depth * gaps.before.sqrt())
+    faces.add(start, end, throw * widths.after, depth * widths.after.sqrt())
+    faces.add(start, end, -throw * widths.before, depth * widths.before.sqrt())
   }
 }
 
