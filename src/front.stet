@@ -126,5 +126,5 @@ pub fn Front.retain(edit self, goes_on: fn(Tip) -> Bool) {
   // Nor is one cut short that could have gone on.
   claim every tip in old @tips { @tips.has(tip) == goes_on(tip) }
 
-  @tips = @tips.filter(goes_on)
+  @tips.retain(goes_on)
 }

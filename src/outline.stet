@@ -98,8 +98,9 @@ pub fn Rim.contains_path(self, path: [Point]) -> Bool { @has_on_one_side(path, i
 // Whether any of a path is inside. It may be when its points aren't, if it passes over a lobe.
 pub fn Rim.meets_path(self, path: [Point]) -> Bool { not @has_on_one_side(path, is_inside: false) }
 
-// Whether the whole of a path is inside, or else whether the whole of it is outside.
-fn Rim.has_on_one_side(self, path: [Point], is_inside: Bool) -> Bool {
+// Whether the whole of a path is inside, or else whether the whole of it is outside. It's inline
+// because every step of every gill asks.
+inline fn Rim.has_on_one_side(self, path: [Point], is_inside: Bool) -> Bool {
   var sector_before = 0
   for index, place in path {
     sector = @sector_at(place)
