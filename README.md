@@ -1,15 +1,67 @@
 # Overnight Spore Prints
 
-`sporeprint` grows the gills or pores under an imaginary mushroom cap, and lets their spores fall on paper. It saves the print as print.ppm, and a diagram of the underside as underside.svg. The two have the same frame, so one can be laid over the other.
+A mushroom cap that's left on paper overnight drops its spores in a dusty image of its underside. `sporeprint` makes such prints for illustrators. You describe an imaginary cap, and it grows the gills or pores and lets their spores fall.
 
-Build it with `stet release -o out/sporeprint`, and then try:
+It saves two pictures: the print, as print.ppm, and a diagram of the underside, as underside.svg. They have the same frame, so you can lay one over the other.
 
+## Printing a cap
+Build the program, and then print the default cap, which takes a second or two:
+
+    stet release -o out/sporeprint
     out/sporeprint
+
+Options change the cap, its colors and its night:
+
     out/sporeprint --outline fan --color lavender --draft 35 --draft-toward -30
     out/sporeprint --outline wavy --forking 100 --spacing 2.5 --color '#b5761a' --hours 12
     out/sporeprint --pores --color '#5a5020' --print bolete.ppm --diagram bolete.svg
     out/sporeprint --outline 40,46,38,30,34,44 --stem 8,-5 --color ivory --paper navy
 
+The last example draws its own outline. The rim is a smooth curve through those radii, and between two equal ones it's an arc of a circle. Roughness then makes it uneven, and may take it past the radii. `--size` and `--stem` go by the finished cap.
+
+In the diagram, gills that start at the stem are dark brown, shorter ones are tan and forks are red. Each kind is a named group in the SVG.
+
+## Printing a plate
+A plate shows several caps on one sheet, each at its true size. Save this as woodland.txt:
+
+    # Woodland
+    --at 62,68 --size 90 --color '#b5761a' --outline wavy --forking 100 --spacing 2
+    --at 128,58 --size 20 --spacing 0.6 --color '#402030'
+    --at 165,105 --size 45 --outline kidney --turn -50 --color "rgb(110, 60, 90)"
+
+    # The small cap sits in the large one's notch.
+    --at 70,170 --size 70 --outline 40,40,40,40,40,40,40,40,40,40,40,2 --turn 90 --seed 3
+    --at 97,155 --size 10 --spacing 0.5 --color black
+
+    --at 135,255 --outline fan --turn 30 --hours 6
+    --at 45,250 --size 50 --pores --color '#5a5020' --seed 4
+
+Then run:
+
+    out/sporeprint --plate woodland.txt --draft 40 --draft-toward 80
+
+Each line is one cap. Blank lines and those that begin with `#` are skipped, and quotes hold a word together.
+- Every line needs `--at RIGHT,DOWN`, just once. It places the stem's center, in millimeters from the sheet's top left corner.
+- `--turn DEGREES`, from -360 to 360, turns the cap clockwise about its stem's center.
+- A line may also have `--outline`, `--size`, `--roughness`, `--stem`, `--stem-width`, `--spacing`, `--forking`, `--pores`, `--color`, `--hours` and `--seed`. On the command line, those set the defaults for every line.
+- The other options belong to the whole sheet, and go only on the command line.
+
+One draft blows across the sheet, however a cap is turned. Wisps may drift beneath another cap, but never under its stem, and colors that meet mix in proportion to their spores. The default paper is charcoal only if every cap's spores are pale.
+
+A plate is refused if it has a bad line, a cap that would be refused alone, a rim or stem past the edge of the sheet, or two caps whose real shapes overlap. The program then names the lines at fault.
+
+In the diagram, the cap on line 3 is a group named `line-3`. It holds `line-3-cap`, `line-3-stem`, and either `line-3-pores` or `line-3-full-gills`, `line-3-short-gills` and `line-3-fork-gills`.
+
+### Different specimens
+Two lines with the same options grow the same specimen. With `--vary`, each line that has no `--seed` gets one of its own. The command line's `--seed` then picks the batch, so try another for other specimens, or if one of them doesn't fit:
+
+    out/sporeprint --plate woodland.txt --vary --seed 2
+
+Each cap's group in the diagram then begins with its seed. Here the first has `<title>seed 33104522</title>`. To keep that specimen in any batch, write `--seed 33104522` on its line.
+
+A chosen seed depends only on the batch and the cap's `--at`. So you can reorder the lines, add or remove caps, or change a cap's hours, and every seed stays. But **moving a cap may grow another specimen,** so write its seed on its line first if you like it.
+
+## The options
 | Option | What it sets | Range | Default |
 |-|-|-|-|
 | `--outline` | `round`, `oval`, `wavy`, `kidney` or `fan`, or your own radii at equal angles, clockwise from the top. Only their proportions matter | 3 or more radii, 0.1 to 1000 | round |
@@ -32,48 +84,20 @@ Build it with `stet release -o out/sporeprint`, and then try:
 | `--sheet` | the plate's width and height | 20 to 1000 mm each | 210,297 |
 | `--vary` | a different specimen for each of a plate's caps | | |
 
-With `--roughness 0`, the rim passes through each of your radii, in the proportions that you gave. It's a smooth curve that's never farther out than the longer of two neighboring radii, or farther in than the shorter, and the last and the first are neighbors too. So between two equal radii it's an arc of a circle, and `--outline 40,40,40,40,8,6,6,6,8,40,40,40` is a bracket whose upper half is a half circle. Roughness then makes that rim uneven, and may take it past the radii. `--size` and `--stem` go by the finished cap.
+## When something goes wrong
+The program exits with 2, and saves nothing, if it refuses what you asked for. It refuses a bad option, a `--stem` outside the cap, a cap on which nothing has room to grow, and one file named for both pictures. It also refuses a plate that's at fault, or has no caps or too many, and it won't save a picture over the plate's file.
 
-In the diagram, gills that start at the stem are dark brown, shorter ones are tan and forks are red. Each kind is a named group in the SVG.
-
-A print takes a second or two. The time grows with the hours and with the picture's area, so ten hours at 6000 pixels take about 20 seconds, and longer in a draft.
-
-If a picture's folder is missing, or its name is itself a folder, the command says so before any spores fall, and exits with 1.
+It exits with 1 if the plate's file can't be read, or a picture can't be saved. If a picture's folder is missing, or its name is itself a folder, you hear before any spores fall.
 
 You can start several runs at once. They take turns to save, so if they name the same two files, the pair that's left is from one of them.
 
-## A plate of several caps
-A plate shows its caps at one scale, each at its true size and in the tone that it has alone at the same pixels to a millimeter (see [Tone and pixels](#tone-and-pixels)). Save this as woodland.txt:
+## Time and memory
+A lone cap's time grows with the hours and with the picture's area. Ten hours at 6000 pixels take about 20 seconds, and longer in a draft.
 
-    # Woodland
-    --at 62,68 --size 90 --color '#b5761a' --outline wavy --forking 100 --spacing 2
-    --at 128,58 --size 20 --spacing 0.6 --color '#402030'
-    --at 165,105 --size 45 --outline kidney --turn -50 --color "rgb(110, 60, 90)"
-
-    # The small cap sits in the large one's notch.
-    --at 70,170 --size 70 --outline 40,40,40,40,40,40,40,40,40,40,40,2 --turn 90 --seed 3
-    --at 97,155 --size 10 --spacing 0.5 --color black
-
-    --at 135,255 --outline fan --turn 30 --hours 6
-    --at 45,250 --size 50 --pores --color '#5a5020' --seed 4
-
-Then run:
-
-    out/sporeprint --plate woodland.txt --draft 40 --draft-toward 80
-
-Each line is one cap, and ends with a line feed, a carriage return, or the two in that order. Blank lines and those that begin with `#` are skipped, and quotes hold a word together.
-- `--at RIGHT,DOWN` is required, and a line that gives it twice is a bad line. It places the stem's center, in millimeters from the sheet's top left corner.
-- `--turn DEGREES`, from -360 to 360, turns the finished cap clockwise about its stem's center.
-- A line may also have `--outline`, `--size`, `--roughness`, `--stem`, `--stem-width`, `--spacing`, `--forking`, `--pores`, `--color`, `--hours` and `--seed`. On the command line, those are every line's defaults. So two lines grow the same specimen unless you give them different seeds, or use `--vary`.
-- The other options belong to the whole sheet, and go only on the command line.
-
-One draft blows across the sheet, however a cap is turned. Wisps may drift beneath another cap, but never under its stem, and colors that meet mix in proportion to their spores. The default paper is charcoal only if every cap's spores are pale.
-
-In the diagram, the cap on line 3 is a group named `line-3`, which holds `line-3-cap`, `line-3-stem`, and either `line-3-pores` or `line-3-full-gills`, `line-3-short-gills` and `line-3-fork-gills`. It's drawn with the same fine lines as in its own diagram, so a small cap can be enlarged.
-
-A plate is refused if it has a bad line, a cap that would be refused alone, a rim or stem past the edge of the sheet, or two caps that overlap by their real shapes. The command then names the lines at fault, saves nothing and exits with 2. It also exits with 2 for no caps or too many, or if a picture would be saved over the plate's file, and with 1 if that file can't be read.
-
-The time and memory go by the paper that the caps cover. A hundred 10 mm caps at 6000 pixels take 2 seconds and under 200 MB. A square meter that's packed with pores at the finest spacing takes about a minute and over 5 GB.
+A plate's time and memory grow with the number of pixels that its caps cover, and with the number of their gills or pores.
+- On a sheet of a square meter, a hundred 10 mm caps at 6000 pixels take 2 seconds and under 200 MB.
+- On the default sheet, the same caps cover more of those pixels, and take about 3 seconds and 300 MB.
+- A square meter that's packed with pores at the finest spacing takes up to about a minute, and over 5 GB.
 
 ## Tone and pixels
 A cap has no single tone. Coarse pixels spread its spores over the pale lines under its gills or between its pores, so it prints darker. A plate usually has coarser pixels than a lone print: the default one has 5.4 to a millimeter, where a 50 mm cap alone has 24.6.
@@ -98,43 +122,29 @@ For every entry in the table, such a preview is within 0.3% of the plate. But a 
 
 So if the preview would have under 200 pixels, preview a plate of just that cap's line, with the same `--sheet` and `--pixels`. Do the same for a draft, or a stem that sticks out past the cap's width or height, since those enlarge the lone picture's frame.
 
-## Different specimens
-With `--vary`, each cap whose line has no `--seed` gets one of its own, which acts just as if you'd written it there. The command line's `--seed` then picks the batch, so try another for other specimens, or if one of them doesn't fit:
-
-    out/sporeprint --plate woodland.txt --vary --seed 2
-
-In the diagram, each cap's group then begins with its seed, as in `<title>seed 16568281</title>`. To keep a specimen, write `--seed 16568281` on its line. That changes neither picture, and the cap stays the same in any batch.
-
-A chosen seed goes only by the batch and the cap's `--at`. So you can reorder the lines, add or remove caps, or change a cap's hours, and every seed stays. But **moving a cap may grow another specimen,** so write its seed on its line first if you like it.
-
-The seed is 16,008,001 × batch + 4,001 × down + right, where down and right are the cap's `--at` in quarters of a millimeter, rounded down. If that doesn't fit in a signed 64-bit number, it wraps around. Two stems in the same quarter-millimeter square would overlap, so no two caps get the same chosen seed.
-
 ## What's proved
-The proofs start from options that have already been read. That each option on the command line or a plate's line reaches the right cap, and that the saved files hold what was worked out, is only tested.
+These hold for every input. The proofs start from options that have already been read, and the next section lists the steps that they leave out.
 
-- **Your radii.** The curve from one radius to the next starts on the first, stays between the two to within a billionth, and is level if they're equal. That's before any roughness, and is proved of the radii's logarithms. Picking each pair, and turning the curve into a rim on the paper, is only tested.
-- **Spacing and crossing.** Gills grow outward, one ring around the stem at a time. A new one starts only in a gap that exceeds the spacing, measured along its ring. They keep their order around the stem and never cross between rings, and ending one doesn't move or end another. All that is proved of the gills' angles. Turning those into lines on the paper, rounding the spacing to micrometers, and the spacing of pores are only tested.
-- **The stem.** No spore is released from the stem, at any point of any gill or pore. A line that would touch the stem is left out, and that this never cuts a gill short is only tested. For a single cap, so is keeping spores from landing under the stem.
-- **A stem that you didn't place** is never refused as outside the cap. That its center is inside the rim is checked on every call, and that this check never stops the program is only tested.
-- **A longer night, for a single cap.** Each pixel counts just the spores that land on it in the hours given, to the nearest minute, so it has at least as many after a longer night. The picture keeps its size, and each pixel's red, green and blue can only move toward the spores' color. That the hours change nothing else, such as the gills, is only tested.
-- **Stopping early.** Nothing is saved until both pictures are made, so Ctrl-C while the spores fall leaves the earlier pair alone, and so does a refused plate.
-- **Where it saves.** It saves no file but the two pictures. It also opens and locks their folders, which is why package.stet lets it edit any folder. No spores fall until both names have passed the check for a missing folder, but what that check finds is only tested.
-- **A plate's layout.** A plate that's accepted has a cap for each line that was found in its file. Finding those lines, and skipping comments, is only tested. Each cap has passed the check that it fits the sheet, and each pair the check that they don't overlap, whose answer is the same in either order. That those checks measure the real shapes, and refuse nothing that fits, is only tested.
-- **A plate's spores.** Each pixel counts just the spores that land on it in their own cap's hours, and adds up their colors. The order of the caps never changes those totals. A longer night, for one cap or for all, leaves each cap at least as many spores on each pixel. A stem stops every spore that would land under it, and moves no other. Mixing a pixel's totals into a color is only tested.
-- **Chosen seeds.** In one batch, two places get different seeds if they're at least 0.3 mm apart, across or down. Another batch gives every place another seed. A line keeps its own seed, and giving a line the seed that was chosen for it leaves its cap's description the same. That an accepted plate's stems are always that far apart, and that the diagram reports the right seed, is only tested.
+- **Your radii.** Before any roughness, the curve from one radius to the next starts on the first, stays between the two to within a billionth, and is level if they're equal. This is proved of the radii's logarithms.
+- **Spacing and crossing.** Gills grow outward, one ring around the stem at a time. A new one starts only in a gap that exceeds the spacing, measured along its ring. They keep their order and never cross between rings, and ending one doesn't move or end another. This is proved of the gills' angles.
+- **The stem.** No spore is released from the stem, at any point of any gill or pore. A stem that you didn't place is never refused as outside the cap, and that its center is inside the rim is checked on every call.
+- **A longer night, for a lone cap.** Each pixel counts just the spores that land on it in the hours given, to the nearest minute. For the same underside and draft, a longer night keeps the picture's size, and each pixel's red, green and blue can only move toward the spores' color.
+- **A plate's layout.** An accepted plate has a cap for each line that was found in its file. Each cap has passed the check that it fits the sheet. Each pair has passed the check for overlaps, whose answer is the same in either order.
+- **A plate's spores.** Each pixel counts just the spores that land on it in their own cap's hours, and adds up their colors. The order of the caps never changes those totals. A longer night, for one cap or for all, leaves each cap at least as many spores on each pixel. A stem stops every spore that would land under it, and moves no other.
+- **Chosen seeds.** In one batch, two places get different seeds if they're at least 0.3 mm apart, across or down. Another batch gives every place another seed. A line keeps its own seed, and giving a line its chosen seed leaves its cap's description the same.
+- **Saving.** No spores fall until both pictures' names have passed the check for a missing folder. Nothing is saved until both pictures are made, so a refused plate, or Ctrl-C while the spores fall, leaves the earlier pair alone. The program saves no file but the two pictures. It does lock their folders, which is why package.stet lets it edit any folder.
 
 ## What's only tested
-- **The rim** of a cap with no roughness passes through generated radii, stays between each pair and has no corner. The five named outlines keep their pictures, byte for byte, with two sets of options each.
-- **On the paper,** gills never cross and start only in wide enough gaps, and pores keep their spacing. Both fill the cap, and stay inside it along their whole length, even at a notch. This is measured on generated caps up to the limit of 1,333 spacings across for gills, and up to 150 for pores. Both are also measured on caps of arcs and sudden dips, and on the largest cap at the finest spacing.
-- **The two pictures match.** The diagram shows what grew. When the saved print of a lopsided cap is laid over its saved diagram, the spores lie beside the gills or within the pores, and none lies under the stem.
-- **The saved print** only deepens overnight, for generated caps, colors and drafts, up to 72 hours.
-- **A failed save.** A full disk, a bad name or a file that can't be written leaves both earlier pictures as they were. A missing folder, or a name that's a folder, is reported before any spores fall, and after any refusal.
-- **Runs at once** all succeed, and leave one run's pair and no other file, however the names are spelled. That needs folders that can be read and locked. A run that's killed, or is waiting for a pipe's reader, doesn't hold up another.
-- The print thins toward the rim, and a split in the rim leaves no pale line beyond its end. The diagram's scale bar is whole, and as long as its label says.
-- Spores drift the way that the draft blows, and the same options give the same pictures.
-- **A plate's file.** In generated files with mixed line endings, comments and joined lines, an accepted plate has one cap for each place outside the comments, under the right line number.
-- **A cap's tone on a plate** is within 1% of its tone alone at the same pixels to a millimeter, for the finest pores and gills at 2, 5.4 and 20 of those. It's within 5% of the smallest lone print's.
-- **A cap on a plate** has the underside that it has alone, and its spores are those that it sheds alone, moved and turned. They drift the same way on the sheet however it's turned, and lie where the saved diagram has its gills or pores.
-- **Overlaps** agree with plain geometry for generated pairs of caps, which are brought to within 0.02 mm of touching. Rims, stems and the sheet's edges are also tried at 0.01 mm either side.
-- **A plate's diagram** has each cap's own parts and lines, no name twice, and a scale bar that's whole on any sheet. No picture is saved over the plate's file, even through a link.
-- **A varied plate** has different rims and gills from cap to cap, and the same print with its lines reversed. Writing some or all of the reported seeds on their lines changes neither picture. Without `--vary`, a plate keeps its pictures, byte for byte, with two sets of options.
+These are checked on chosen and generated cases, and aren't proved.
+
+- **Options and files.** Each option reaches the right cap, and the saved files hold what was worked out. A plate has one cap for each place that its file gives outside comments, under the right line number, with any mix of line endings.
+- **The rim.** With no roughness, the rim on the paper passes through your radii, stays between each pair and has no corner. The check on a stem that you didn't place never stops the program.
+- **Gills and pores on the paper.** As drawn lines, gills never cross, start only in wide enough gaps and aren't cut short by the stem. Pores keep their spacing. Both fill the cap and stay inside it, even at a notch. Generated caps go up to 1,333 spacings across for gills and 150 for pores, and both are also measured on the largest cap at the finest spacing.
+- **The two pictures match.** The diagram shows what grew, and its scale bar is whole and true to its label. When the saved print is laid over it, the spores lie beside the gills or within the pores. None lies under a lone cap's stem.
+- **The night.** The hours don't change the underside, and the saved print only deepens, for up to 72 hours. Spores drift the way that the draft blows. The print thins toward the rim, and a split in the rim leaves no pale line beyond its end.
+- **The pictures don't change.** The five named outlines and one plate keep their pictures, byte for byte, with two sets of options each.
+- **Overlaps and edges.** The checks measure the caps' real shapes, and refuse nothing that fits. They agree with plain geometry for generated caps that are within 0.02 mm of touching.
+- **A cap on a plate.** It has the underside, the diagram and the spores that it has alone, moved and turned. Its tone is within 1% of its tone alone at 2, 5.4 and 20 pixels to a millimeter, and within 5% of the smallest lone print's. Spores of several colors mix by their numbers.
+- **A varied plate.** Its caps differ, and its stems are far enough apart to get different seeds. The diagram reports the right seeds, and writing them on their lines changes neither picture.
+- **A failed save.** The check for a missing folder finds one, and finds a name that's a folder. A full disk, a bad name or a file that can't be written leaves both earlier pictures as they were. No picture is saved over the plate's file, even through a link.
+- **Runs at once.** They all succeed, and leave one run's pair and no other file, however the names are spelled. That needs folders that can be read and locked. A run that's killed, or is waiting for a pipe's reader, doesn't hold up another.

@@ -8,6 +8,7 @@ test choose {
   1, point(35.24, 35.24)                 => 16_568_281
   1, point(35.25, 35)                    => 16_568_282
   1, point(35, 35.25)                    => 16_572_282
+  2, point(62, 68)                       => 33_104_522
   0, point(1000, 1000)                   => 16_008_000
   1, point(0, 0)                         => 16_008_001
   -1, point(0, 0)                        => -16_008_001
